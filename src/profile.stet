@@ -1,0 +1,52 @@
+// A line's elevation profile: straight segments between surveyed points.
+import csv
+import ./units { BadInput, Distance, Elevation }
+
+pub data Station { distance: Distance, elevation: Elevation }
+
+// Segment i runs from station i to station i + 1.
+pub type Profile { pub readonly stations: List<Station> }
+  claim @stations.size >= 2
+  claim every i in 1..@stations.size { @stations[i - 1].distance < @stations[i].distance }
+
+data Row { distance_m: units.DistanceInMetres, elevation_m: units.ElevationInMetres }
+Row is csv.Csv
+
+pub fn parse(text: Str) -> Profile {
+  rows = csv.decode<Row>(text, ',', csv.RecordOptions { trim_cells: true }) catch e {
+    fail BadInput { message: "{e}" }
+  }
+
+  Profile.new(rows.map(row => Station {
+    distance: units.distance(row.distance_m),
+    elevation: units.elevation(row.elevation_m),
+  }))
+}
+
+pub fn Profile.new(take stations: List<Station>) -> Profile {
+  if stations.size < 2 {
+    fail BadInput { message: "a line needs at least two points" }
+  }
+
+  for i in 1..stations.size {
+    if stations[i].distance <= stations[i - 1].distance {
+      before = units.show_metres(stations[i - 1].distance)
+      after = units.show_metres(stations[i].distance)
+      fail BadInput { message: "distances must increase, but {after} comes after {before}" }
+    }
+  }
+
+  Profile { stations }
+}
+
+pub fn Profile.start(self) -> Distance { @stations[0].distance }
+pub fn Profile.end(self) -> Distance { @stations[@stations.size - 1].distance }
+
+// A station belongs to the segment that starts there, which is the one that a pig faces.
+pub fn Profile.segment_at(self, distance: Distance) -> Size {
+  require @start() <= distance < @end()
+  claim result + 1 < @stations.size
+  claim @stations[result].distance <= distance < @stations[result + 1].distance
+
+  @stations.partition_point(station => station.distance <= distance) - 1
+}

@@ -1,0 +1,41 @@
+// The whole-number units that the program works in, and the SI units that its files use.
+//
+// The ranges are far beyond any pipeline. They're here so that the pig's arithmetic is exact.
+
+pub const micros_per_second = 1_000_000
+pub const mm_per_metre = 1000
+
+// Millimetres along the pipe.
+pub type Distance = Int where 0 <= it <= 100_000_000_000
+
+// Millimetres above the profile's datum.
+pub type Elevation = Int where -100_000_000_000 <= it <= 100_000_000_000
+
+pub type DistanceInMetres = F64 where 0 <= it <= 1e8, "must be from 0 to 100,000,000"
+pub type ElevationInMetres = F64 where -1e8 <= it <= 1e8, "must be within 100,000,000 of 0"
+
+type Thousandths = Decimal(3)
+
+// Input that can't be used, with a message that says what to mend.
+pub data BadInput { message: Text }
+
+fn to_whole(value: F64, parts_per_unit: Int) -> Int? {
+  (value * F64(parts_per_unit)).round().to_int()
+}
+
+pub fn distance(metres: DistanceInMetres) -> Distance {
+  Distance.of(to_whole(metres, mm_per_metre) else panic("it's finite")) else panic("it's in range")
+}
+
+pub fn elevation(metres: ElevationInMetres) -> Elevation {
+  Elevation.of(to_whole(metres, mm_per_metre) else panic("it's finite")) else panic("it's in range")
+}
+
+pub fn show_metres(mm: Int) -> Text { "{Thousandths.units(mm).text().without_trailing_zeros()} m" }
+
+expect distance(2.3) == 2300
+expect distance(0.0004) == 0
+expect distance(1e8) == 100_000_000_000
+expect elevation(-1e8) == -100_000_000_000
+expect show_metres(1_200_500) == "1200.5 m"
+expect show_metres(0) == "0 m"
