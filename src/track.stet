@@ -1,0 +1,85 @@
+// Follows a pig down the line.
+//
+// There's no time step. The pig's speed only changes where it enters a new segment of the profile
+// or a new cell of the grid, so its track is a straight leg from each such event to the next.
+import ./pig { Pig }
+import ./profile { Profile }
+import ./simulation { Grid }
+import ./units { Distance, Time, Velocity }
+
+// A millimetre a second, for a microsecond, is a nanometre.
+const nm_per_mm = 1_000_000
+
+// Nanometres toward the next millimetre. If each leg dropped these, a slow pig on a grid with short
+// time steps would never move.
+pub type Carry = Int where 0 <= it < nm_per_mm
+
+pub data Point { time: Time, position: Distance, carry: Carry = 0 }
+
+// A segment of the profile, and a cell of the grid.
+pub data Place { segment: Size, row: Size, column: Size }
+pub data Leg { from: Point, to: Point, place: Place, is_stalled: Bool }
+
+pub type Ending =
+  | arrived
+  | out_of_time  // The simulation ended first.
+  | no_flow  // The flow stopped or reversed off a climb, where a pig may neither move nor pause.
+
+pub data Track { pig: Pig, start: Point, legs: List<Leg>, end: Point, ending: Ending }
+
+pub fn follow(pig: Pig, line: Profile, grid: Grid) -> Track {
+  require grid.times.first() <= pig.launch <= grid.times.last()
+
+  start = Point { time: pig.launch, position: line.start() }
+  var legs = List<Leg>(), end = start
+  while end.position < line.end() and end.time < grid.times.last() {
+    leg = next_leg(pig, line, grid, end) else break
+    legs.push(leg)
+    end = leg.to
+  }
+
+  ending: Ending = if end.position == line.end() {
+    :arrived
+  } else if end.time == grid.times.last() {
+    :out_of_time
+  } else {
+    :no_flow
+  }
+
+  Track { pig, start, legs, end, ending }
+}
+
+fn place_of(line: Profile, grid: Grid, point: Point) -> Place {
+  Place {
+    segment: line.segment_at(point.position),
+    row: grid.times.cell_at(point.time),
+    column: grid.distances.cell_at(point.position),
+  }
+}
+
+// Returns none if there's no flow to move the pig, and no climb to stall it.
+fn next_leg(pig: Pig, line: Profile, grid: Grid, from: Point) -> Leg? {
+  place = place_of(line, grid, from)
+  (behind, ahead) = (line.stations[place.segment], line.stations[place.segment + 1])
+  flow = grid.at(place.row, place.column).velocity
+  deadline = grid.times.cell_end(place.row, grid.times.last())
+  if pig.stalls(behind, ahead, flow) {
+    return Leg { from, to: Point { ..from, time: deadline }, place, is_stalled: true }
+  }
+
+  if flow <= 0 { return none }
+  goal = grid.distances.cell_end(place.column, ahead.distance)
+  Leg { from, to: advance(from, pig.speed(flow), goal, deadline), place, is_stalled: false }
+}
+
+// Moves until the goal or the deadline, whichever comes first. The time is rounded up, so that
+// rounding never makes a pig faster.
+fn advance(from: Point, speed: Velocity, goal: Distance, deadline: Time) -> Point {
+  require speed > 0 and from.position < goal and from.time < deadline
+
+  needed = ((goal - from.position) * nm_per_mm - from.carry).ceil_div(speed)
+  if needed <= deadline - from.time { return Point { time: from.time + needed, position: goal } }
+
+  moved = from.carry + speed * (deadline - from.time)
+  Point { time: deadline, position: from.position + moved / nm_per_mm, carry: moved % nm_per_mm }
+}

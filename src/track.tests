@@ -1,0 +1,72 @@
+import ./profile { Station }
+import ./simulation { Sample }
+
+const second = 1_000_000
+
+// Stations are a kilometre apart, and elevations are in metres.
+fn line_of(elevations: [Int]) -> Profile {
+  Profile.new(List.filled_by(elevations.size, i => Station {
+    distance: i * 1_000_000,
+    elevation: elevations[i] * 1000,
+  }))
+}
+
+// Takes a row of velocities for each time. Columns are `spacing` apart, and rows `step` apart.
+fn grid_of(rows: [List<Int>], step: Int, spacing: Int = 1_000_000) -> Grid {
+  var samples = List<Sample>()
+  for row, velocities in rows {
+    for column, velocity in velocities {
+      samples.push(Sample { time: row * step, distance: column * spacing, holdup: 0, velocity })
+    }
+  }
+
+  Grid.new(samples)
+}
+
+fn corners(track: Track) -> List<(Int, Int)> {
+  track.legs.map(leg => (leg.to.time / second, leg.to.position / 1000))
+}
+
+test "a pig moves at the local flow less its slip, and stops at the end" {
+  grid = grid_of([[2500, 1250], [2500, 1250]], 9000 * second)
+  track = follow(Pig { launch: 60 * second, slip: 2000 }, line_of([0, 0]), grid)
+  expect corners(track) == [(310, 500), (810, 1000)]
+  expect track.ending == :arrived
+}
+
+test "a pig waits at the foot of a steep climb until the flow rises" {
+  grid = grid_of([[1000, 1000], [2000, 2000]], 4000 * second, spacing: 2_000_000)
+  track = follow(Pig { launch: 0, slip: 0, drive: 500 }, line_of([0, 0, 100]), grid)
+  expect corners(track) == [(1000, 1000), (2000, 1000), (2500, 2000)]
+  expect track.legs.map(leg => leg.is_stalled) == [false, true, false]
+}
+
+test "a pig stalls partway up if the flow falls or reverses, and doesn't slide back" {
+  low = each(500, 0, -3000)
+  grid = grid_of([[2000, 2000], [low, low]], 200 * second)
+  track = follow(Pig { launch: 0, slip: 0 }, line_of([0, 100]), grid)
+  expect corners(track) == [(100, 200), (200, 200)]
+  expect track.ending == :out_of_time
+}
+
+test "a track ends where the flow stops off a climb" {
+  low = each(0, -3000)
+  grid = grid_of([[2000, 2000], [low, low], [2000, 2000]], 200 * second)
+  track = follow(Pig { launch: 0, slip: 0 }, line_of([0, each(0, -100)]), grid)
+  expect corners(track) == [(100, 200)]
+  expect track.ending == :no_flow
+}
+
+test "steps of less than a millimetre add up" {
+  grid = grid_of(List.filled_by(1001, _ => [50, 50]), second / 100)
+  track = follow(Pig { launch: 0, slip: 0 }, line_of([0, 0]), grid)
+  expect track.end == Point { time: 10 * second, position: 500 }
+}
+
+test "the longest line and time don't overflow" {
+  line = profile.parse("distance_m,elevation_m\n0,-1e8\n1e8,1e8\n")
+  flow = each(-1_000_000, 1, 1_000_000)
+  grid = grid_of([[flow, flow], [flow, flow]], 1_000_000_000 * second, spacing: 100_000_000_000)
+  track = follow(Pig { launch: 0, slip: 0, drive: 1_000_000 }, line, grid)
+  expect track.end.position == if flow == 1_000_000 { line.end() } else { 0 }
+}
