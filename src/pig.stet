@@ -17,6 +17,7 @@ pub data Pig { launch: Time, slip: Slip = 500, drive: Drive = 500 }
 pub fn Pig.speed(self, flow: Velocity) -> Velocity {
   require flow > 0
   claim 0 < result <= flow
+  claim result == (flow * (whole - @slip)).ceil_div(whole)
 
   flow - flow * @slip / whole
 }

@@ -8,6 +8,7 @@ pub data Station { distance: Distance, elevation: Elevation }
 pub type Profile { pub readonly stations: List<Station> }
   claim @stations.size >= 2
   claim every i in 1..@stations.size { @stations[i - 1].distance < @stations[i].distance }
+  claim every station in @stations { station.distance <= @stations[@stations.size - 1].distance }
 
 data Row { distance_m: units.DistanceInMetres, elevation_m: units.ElevationInMetres }
 Row is csv.Csv
@@ -29,6 +30,8 @@ pub fn Profile.new(take stations: List<Station>) -> Profile {
   }
 
   for i in 1..stations.size {
+    invariant every j in 0..i { stations[j].distance <= stations[i - 1].distance }
+
     if stations[i].distance <= stations[i - 1].distance {
       before = units.show_metres(stations[i - 1].distance)
       after = units.show_metres(stations[i].distance)

@@ -5,6 +5,7 @@
 import ./pig { Pig }
 import ./profile { Profile }
 import ./simulation { Grid }
+import ./track_rules as rules
 import ./units { Distance, Time, Velocity }
 
 // A millimetre a second, for a microsecond, is a nanometre.
@@ -29,10 +30,27 @@ pub data Track { pig: Pig, start: Point, legs: List<Leg>, end: Point, ending: En
 
 pub fn follow(pig: Pig, line: Profile, grid: Grid) -> Track {
   require grid.times.first() <= pig.launch <= grid.times.last()
+  claim terminates
+  claim result.pig == pig and result.start == Point { time: pig.launch, position: line.start() }
+  claim rules.is_unbroken(result.start, result.legs, result.end)
+  claim every leg in result.legs { rules.is_lawful(leg, pig, line, grid) }
+  claim every leg in result.legs { rules.is_harmless(leg, line, grid) }
+  claim (result.ending == :arrived) == (result.end.position == line.end())
+  claim if result.ending == :out_of_time { result.end.time == grid.times.last() }
+  claim if result.ending == :no_flow {
+    rules.is_becalmed(result.end, place_of(line, grid, result.end), line, grid)
+  }
 
   start = Point { time: pig.launch, position: line.start() }
   var legs = List<Leg>(), end = start
   while end.position < line.end() and end.time < grid.times.last() {
+    invariant line.start() <= end.position and rules.nanometres(end) <= line.end() * nm_per_mm
+    invariant end.time <= grid.times.last()
+    invariant rules.is_unbroken(start, legs, end)
+    invariant every leg in legs { rules.is_lawful(leg, pig, line, grid) }
+    invariant every leg in legs { rules.is_harmless(leg, line, grid) }
+    decreases grid.times.last() - end.time
+
     leg = next_leg(pig, line, grid, end) else break
     legs.push(leg)
     end = leg.to
@@ -59,6 +77,17 @@ fn place_of(line: Profile, grid: Grid, point: Point) -> Place {
 
 // Returns none if there's no flow to move the pig, and no climb to stall it.
 fn next_leg(pig: Pig, line: Profile, grid: Grid, from: Point) -> Leg? {
+  require line.start() <= from.position < line.end() and from.time < grid.times.last()
+  claim if result is some(leg) {
+    leg.from == from
+      and rules.is_lawful(leg, pig, line, grid)
+      and rules.is_harmless(leg, line, grid)
+  }
+
+  claim if result is none {
+    rules.is_becalmed(from, place_of(line, grid, from), line, grid)
+  }
+
   place = place_of(line, grid, from)
   (behind, ahead) = (line.stations[place.segment], line.stations[place.segment + 1])
   flow = grid.at(place.row, place.column).velocity
@@ -76,6 +105,10 @@ fn next_leg(pig: Pig, line: Profile, grid: Grid, from: Point) -> Leg? {
 // rounding never makes a pig faster.
 fn advance(from: Point, speed: Velocity, goal: Distance, deadline: Time) -> Point {
   require speed > 0 and from.position < goal and from.time < deadline
+  spec travel = rules.nanometres(result) - rules.nanometres(from)
+  claim from.time < result.time <= deadline and rules.nanometres(result) <= goal * nm_per_mm
+  claim travel > 0
+  claim speed * (result.time - from.time - 1) < travel <= speed * (result.time - from.time)
 
   needed = ((goal - from.position) * nm_per_mm - from.carry).ceil_div(speed)
   if needed <= deadline - from.time { return Point { time: from.time + needed, position: goal } }

@@ -70,3 +70,40 @@ test "the longest line and time don't overflow" {
   track = follow(Pig { launch: 0, slip: 0, drive: 1_000_000 }, line, grid)
   expect track.end.position == if flow == 1_000_000 { line.end() } else { 0 }
 }
+
+type Height = Int where -60 <= it <= 60
+type Flow = Int where -500 <= it <= 4000
+
+// Works out where the pig is when the simulation ends, in floating point, by stepping to the next
+// whole metre or second. Rows are 600 s apart, and columns 1400 m.
+fn stepped_metres(slip: F64, drive: F64, heights: [Int], rows: [List<Int>]) -> F64 {
+  var metre = 0, part_metre = 0.0, seconds = 0, part_second = 0.0
+  while metre < (heights.size - 1) * 1000 and seconds < (rows.size - 1) * 600 {
+    flow = F64(rows[(seconds + 300) / 600][(metre + 700) / 1400]) / 1000
+    gradient = F64(heights[metre / 1000 + 1] - heights[metre / 1000]) / 1000
+    if flow <= 0 and gradient <= 0 { break }
+    can_move = flow > 0 and gradient <= drive * flow * flow + 1e-12
+    speed = if can_move { flow * (1 - slip) } else { 0.0 }
+    if part_metre + speed * (1 - part_second) < 1 {
+      part_metre += speed * (1 - part_second)
+      seconds += 1
+      part_second = 0
+    } else {
+      part_second += (1 - part_metre) / speed
+      metre += 1
+      part_metre = 0
+    }
+  }
+
+  F64(metre) + part_metre
+}
+
+test "a track matches small steps" (heights: [Height; 4], flows: [[Flow; 3]; 3]) {
+  elevations = heights.map(height => Int(height))
+
+  // At multiples of 10 mm/s, a slip of 10% needs no rounding.
+  rows = flows.map(row => row.map(flow => flow / 10 * 10))
+  grid = grid_of(rows, 600 * second, spacing: 1_400_000)
+  track = follow(Pig { launch: 0, slip: 1000, drive: 100 }, line_of(elevations), grid)
+  expect (F64(track.end.position) / 1000 - stepped_metres(0.1, 0.01, elevations, rows)).abs() < 0.01
+}

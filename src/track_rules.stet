@@ -1,0 +1,77 @@
+// What a pig's track has to be like. These are only used in claims, and they're deliberately
+// written apart from the code that moves the pig.
+import ./pig { Pig }
+import ./profile { Profile }
+import ./simulation { Grid }
+import ./track { Leg, Place, Point }
+
+// Each leg starts where the one before it ended.
+pub spec fn is_unbroken(start: Point, legs: [Leg], end: Point) -> Bool {
+  if legs.size == 0 { return start == end }
+  legs[0].from == start
+    and legs[legs.size - 1].to == end
+    and every i in 1..legs.size { legs[i - 1].to == legs[i].from }
+}
+
+// What must never happen, whatever the pig's slip and drive: it doesn't go backwards, pass the end
+// of the line, outrun the flow, or pause anywhere but on a climb.
+pub spec fn is_harmless(leg: Leg, line: Profile, grid: Grid) -> Bool {
+  stays_in_its_place(leg, line, grid)
+    and leg.from.position <= leg.to.position <= line.stations[line.stations.size - 1].distance
+    and 0 <= travel(leg) <= max(flow_at(leg.place, grid), 0) * duration(leg)
+    and (travel(leg) > 0 or rise(leg.place, line) > 0)
+}
+
+// The pig stands still if the climb is too steep for it. Otherwise it moves at the flow less its
+// slip, to within a microsecond.
+pub spec fn is_lawful(leg: Leg, pig: Pig, line: Profile, grid: Grid) -> Bool {
+  if not stays_in_its_place(leg, line, grid) { return false }
+  if is_too_steep(leg.place, pig, line, grid) { return leg.is_stalled and travel(leg) == 0 }
+  speed = (flow_at(leg.place, grid) * (10_000 - pig.slip)).ceil_div(10_000)
+  not leg.is_stalled and speed * (duration(leg) - 1) < travel(leg) <= speed * duration(leg)
+}
+
+// There's no forward flow at this point, and no climb.
+pub spec fn is_becalmed(point: Point, place: Place, line: Profile, grid: Grid) -> Bool {
+  is_in(place, point.time, point.position, line, grid)
+    and flow_at(place, grid) <= 0
+    and rise(place, line) <= 0
+}
+
+// The leg's first and last microsecond and millimetre are all in its place, so the flow and the
+// slope there are the local ones all along it.
+spec fn stays_in_its_place(leg: Leg, line: Profile, grid: Grid) -> Bool {
+  last_mm =
+    max(leg.from.position, if leg.to.carry > 0 { leg.to.position } else { leg.to.position - 1 })
+  leg.from.time < leg.to.time <= grid.times.last()
+    and is_in(leg.place, leg.from.time, leg.from.position, line, grid)
+    and is_in(leg.place, leg.to.time - 1, last_mm, line, grid)
+}
+
+spec fn is_in(place: Place, time: Int, position: Int, line: Profile, grid: Grid) -> Bool {
+  place.segment + 1 < line.stations.size
+    and line.stations[place.segment].distance <= position
+    and position < line.stations[place.segment + 1].distance
+    and grid.times.is_in_cell(time, place.row)
+    and grid.distances.is_in_cell(position, place.column)
+}
+
+// Drive is in hundredths of a percent and flow in mm/s, which gives the factor of 10^10.
+spec fn is_too_steep(place: Place, pig: Pig, line: Profile, grid: Grid) -> Bool {
+  run = line.stations[place.segment + 1].distance - line.stations[place.segment].distance
+  flow = flow_at(place, grid)
+  rise(place, line) > 0
+    and (flow <= 0 or rise(place, line) * 10_000_000_000 > run * pig.drive * flow * flow)
+}
+
+spec fn rise(place: Place, line: Profile) -> Int {
+  line.stations[place.segment + 1].elevation - line.stations[place.segment].elevation
+}
+
+spec fn flow_at(place: Place, grid: Grid) -> Int {
+  grid.samples[place.row * grid.distances.samples.size + place.column].velocity
+}
+
+pub spec fn nanometres(point: Point) -> Int { point.position * 1_000_000 + point.carry }
+spec fn travel(leg: Leg) -> Int { nanometres(leg.to) - nanometres(leg.from) }
+spec fn duration(leg: Leg) -> Int { leg.to.time - leg.from.time }
