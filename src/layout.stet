@@ -1,0 +1,84 @@
+// Where each distance and time goes in the picture.
+import ./canvas { Rect, Side }
+
+// The smallest picture leaves room for the labels, and the largest takes over a gigabyte to draw.
+pub type Width = Int where 640 <= it <= 10_000, "must be from 640 to 10000"
+pub type Height = Int where 400 <= it <= 10_000, "must be from 400 to 10000"
+
+pub type Value = Int where -1_000_000_000_000_000 <= it <= 1_000_000_000_000_000
+pub data Span { low: Value, high: Value } where low < high
+
+// Spreads a span of values evenly over a run of pixels.
+pub data Scale { span: Span, first_pixel: Size, pixels: Side }
+
+// Values are placed to this fraction of a pixel, so that a line through them looks smooth.
+const subpixels = 64
+
+// A value outside the span goes to the nearer end.
+fn Scale.subpixel_of(self, value: Int) -> Int {
+  claim @first_pixel * subpixels <= result < (@first_pixel + @pixels) * subpixels
+
+  offset: i128 = value.clamp(@span.low, @span.high) - @span.low
+  steps = @pixels * subpixels
+  @first_pixel * subpixels + min(Int(offset * steps / (@span.high - @span.low)), steps - 1)
+}
+
+pub fn Scale.pixel_of(self, value: Int) -> Int { @subpixel_of(value) / subpixels }
+
+// The value at the middle of the scale's nth pixel.
+pub fn Scale.value_at(self, n: Int) -> F64 {
+  F64(@span.low) + F64(@span.high - @span.low) * (F64(n) + 0.5) / F64(@pixels)
+}
+
+const left_margin = 90
+const right_margin = 110
+const top_margin = 44
+const bottom_margin = 60
+
+// Distance runs across the plot, and time runs down it.
+pub type Layout {
+  pub readonly width: Width,
+  pub readonly height: Height,
+  pub readonly across: Scale,
+  pub readonly down: Scale,
+}
+  claim @across.first_pixel + @across.pixels <= @width
+  claim @down.first_pixel + @down.pixels <= @height
+
+pub fn Layout.new(width: Width, height: Height, distances: Span, times: Span) -> Layout {
+  claim result.width == width and result.height == height
+
+  across = Scale {
+    span: distances,
+    first_pixel: left_margin,
+    pixels: width - left_margin - right_margin,
+  }
+
+  down = Scale { span: times, first_pixel: top_margin, pixels: height - top_margin - bottom_margin }
+  Layout { width, height, across, down }
+}
+
+pub fn Layout.plot(self) -> Rect {
+  Rect {
+    left: @across.first_pixel,
+    top: @down.first_pixel,
+    width: @across.pixels,
+    height: @down.pixels,
+  }
+}
+
+pub proof fn everything_lands_in_the_picture(layout: Layout, distance: Int, time: Int) {
+  claim 0 <= layout.across.pixel_of(distance) < layout.width
+  claim 0 <= layout.down.pixel_of(time) < layout.height
+}
+
+test "a scale spreads its span evenly, and keeps both ends" {
+  scale = Scale { span: Span { low: 100, high: 200 }, first_pixel: 7, pixels: 10 }
+  expect [-5, 100, 109, 110, 199, 200, 999].map(value => scale.pixel_of(value))
+    == [7, 7, 7, 8, 16, 16, 16]
+  expect scale.value_at(0) == 105
+}
+
+test "any value lands on any scale" (span: Span, pixels: Side, value: Int) {
+  expect 3 <= Scale { span, first_pixel: 3, pixels }.pixel_of(value) < 3 + pixels
+}
