@@ -1,33 +1,64 @@
 import cli
 import io
 import system
+import ./chart
+import ./layout
 import ./profile
 import ./simulation
 import ./units { BadInput }
 
-// Charts liquid holdup along a pipeline.
+// Charts liquid holdup along a pipeline as a PPM picture, with distance across and time down.
 data Options {
-  profile: cli.File,     // CSV with distance_m and elevation_m
-  simulation: cli.File,  // CSV with time_s, distance_m, holdup and velocity_m_s
+  profile: cli.File,            // CSV with distance_m and elevation_m
+  simulation: cli.File,         // CSV with time_s, distance_m, holdup and velocity_m_s
+  out: cli.File?,               // where to save the chart, in place of standard output
+  width: layout.Width = 1200,   // in pixels
+  height: layout.Height = 800,  // in pixels
 }
 
-Options is cli.Cli { profile as "PROFILE", simulation as "SIMULATION" }
+Options is cli.Cli {
+  profile as "PROFILE", simulation as "SIMULATION", out as "-o --out FILE"
+}
 
 fn load<T: Owned>(file: cli.File, parse: fn(Str) -> T fails BadInput) -> T {
   text = io.read_text(file.path()) catch e { fail BadInput { message: e.unquoted() } }
   parse(text) catch e { fail BadInput { message: "{file.text()}: {e.message}" } }
 }
 
+fn check_destination(options: Options) {
+  if options.out is some(out) {
+    if io.is_same_file(out.path(), options.profile.path())
+        or io.is_same_file(out.path(), options.simulation.path()) {
+      fail BadInput { message: "{out.text()} is an input, and the chart would replace it" }
+    }
+  } else if Terminal.is_terminal(:output) {
+    fail BadInput { message: "a PPM can't be shown on a terminal, so name a file with -o" }
+  }
+}
+
 fn run(options: Options) {
   line = load(options.profile, profile.parse)
   grid = load(options.simulation, text => simulation.parse(text, line))
-  Console.print("{grid.times.size()} times and {grid.distances.size()} distances")
+  check_destination(options)
+  ppm = chart.draw(line, grid, options.width, options.height).to_ppm()
+  io.save_or_print(options.out?.path(), add => add(ppm))
+
+  // A few are a solver's overshoot, but a lot may mean that the file is in percent.
+  strays = grid.samples.count(sample => sample.holdup < 0 or sample.holdup > 1)
+  if strays > 0 {
+    io.print_error(
+      "holdup: warning: holdup is outside 0 to 1 in {strays} of {grid.samples.size} rows"
+    )
+  }
 }
 
 fn main() -> u8 {
   options = cli.read<Options>("holdup") catch e { return cli.report(e) }
   run(options) catch e {
-    return io.report(2, "holdup: {system.unquoted_line(e.message)}")
+    return match e {
+      BadInput(bad) => io.report(2, "holdup: {system.unquoted_line(bad.message)}")
+      io.Error(cause) => io.report(1, "holdup: can't write the chart: {cause}")
+    }
   }
 
   0

@@ -1,5 +1,5 @@
 // These tests run the real main on a simulated machine.
-import server/scenarios { CommandResult, run_command, write_file }
+import server/scenarios { CommandResult, read_file, read_file_bytes, run_command, write_file }
 
 // A kilometre of level pipe, and then a kilometre that climbs at 10%.
 const line_csv = "distance_m,elevation_m\n0,0\n1000,0\n2000,100\n"
@@ -15,6 +15,8 @@ const flow_csv = """
   3600,2000,0,2
   """
 
+const small = "--width 640 --height 400 -o c.ppm"
+
 fn with_tool(scene: fn()) {
   scenarios.run(
     main,
@@ -28,9 +30,40 @@ fn refused(message: Str) -> CommandResult {
   CommandResult { exit_code: 2, stderr: "holdup: {message}\n" }
 }
 
-test "both files are read" with scenarios {
+fn saved_chart() -> List<u8> { read_file_bytes("c.ppm") else panic("there's no chart") }
+
+test "the chart is saved at the size that's asked for" with scenarios {
   with_tool(() => {
-    expect run_command("line.csv flow.csv") == CommandResult { stdout: "2 times and 3 distances\n" }
+    expect run_command("line.csv flow.csv {small}") == CommandResult {}
+    header = "P6\n640 400\n255\n"
+    expect saved_chart().starts_with(header) and saved_chart().size == header.size + 640 * 400 * 3
+    expect run_command("line.csv flow.csv --width 639").stderr.contains("from 640 to 10000")
+  })
+}
+
+test "holdup that's out of range gets a warning" with scenarios {
+  with_tool(() => {
+    write_file("x", flow_csv.replace("3600,1000,1,", "3600,1000,85,"))
+    expect run_command("line.csv x {small}")
+      == CommandResult { stderr: "holdup: warning: holdup is outside 0 to 1 in 1 of 6 rows\n" }
+  })
+}
+
+test "the chart doesn't go over an input, or to a terminal" with scenarios {
+  with_tool(() => {
+    input = each("./line.csv", "flow.csv")
+    expect run_command("line.csv flow.csv -o {input}")
+      == refused("{input} is an input, and the chart would replace it")
+    expect read_file("line.csv") == line_csv and read_file("flow.csv") == flow_csv
+    expect run_command("line.csv flow.csv", has_terminal: true)
+      == refused("a PPM can't be shown on a terminal, so name a file with -o")
+  })
+}
+
+test "a chart that can't be saved is a failure" with scenarios {
+  with_tool(() => {
+    ended = run_command("line.csv flow.csv --width 640 --height 400 -o nowhere/c.ppm")
+    expect ended.exit_code == 1 and ended.stderr.starts_with("holdup: can't write the chart: ")
   })
 }
 

@@ -1,8 +1,14 @@
 #!/bin/sh
-# Runs the built program, $PROGRAM, in an empty folder.
+# Runs the built program, $PROGRAM, on the example. It starts in an empty folder.
 set -eu
 
-printf 'distance_m,elevation_m\n0,0\n1000,0\n2000,100\n' > line.csv
-printf 'time_s,distance_m,holdup,velocity_m_s\n0,0,0,1\n0,2000,0,1\n3600,0,0,2\n3600,2000,1,2\n' > flow.csv
-"$PROGRAM" line.csv flow.csv | grep -q '2 times'
-"$PROGRAM" --help | grep -q usage
+example=$(dirname "$0")/../example
+sh "$example/simulate.sh" > flow.csv
+
+"$PROGRAM" "$example/profile.csv" flow.csv -o saved.ppm
+[ "$(head -n 2 saved.ppm | tr '\n' ' ')" = 'P6 1200 800 ' ]
+[ "$(wc -c < saved.ppm)" -eq $((16 + 1200 * 800 * 3)) ]
+
+# Standard output gets the same picture, and nothing else.
+"$PROGRAM" "$example/profile.csv" flow.csv > printed.ppm
+cmp saved.ppm printed.ppm

@@ -1,0 +1,16 @@
+// Puts the whole picture together.
+import shading
+import ./canvas { Canvas }
+import ./heat_map
+import ./layout { Height, Layout, Span, Width }
+import ./profile { Profile }
+import ./simulation { Grid }
+
+pub fn draw(line: Profile, grid: Grid, width: Width, height: Height) -> Canvas {
+  distances = Span { low: line.start(), high: line.end() }
+  times = Span { low: grid.times.first(), high: grid.times.last() }
+  page = Layout(width, height, distances, times)
+  var picture = Canvas(width, height, shading.white)
+  heat_map.paint(edit picture, page, grid)
+  picture
+}
