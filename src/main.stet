@@ -2,22 +2,26 @@ import cli
 import io
 import system
 import ./chart
+import ./launch
 import ./layout
 import ./profile
+import ./report
 import ./simulation
+import ./track
 import ./units { BadInput }
 
 // Charts liquid holdup along a pipeline as a PPM picture, with distance across and time down.
 data Options {
   profile: cli.File,            // CSV with distance_m and elevation_m
   simulation: cli.File,         // CSV with time_s, distance_m, holdup and velocity_m_s
+  pigs: List<Text>,             // launch a pig, as in 30m or 1h,slip=8,drive=2.5
   out: cli.File?,               // where to save the chart, in place of standard output
   width: layout.Width = 1200,   // in pixels
   height: layout.Height = 800,  // in pixels
 }
 
 Options is cli.Cli {
-  profile as "PROFILE", simulation as "SIMULATION", out as "-o --out FILE"
+  profile as "PROFILE", simulation as "SIMULATION", pigs as "-p --pig TIME", out as "-o --out FILE"
 }
 
 fn load<T: Owned>(file: cli.File, parse: fn(Str) -> T fails BadInput) -> T {
@@ -39,9 +43,11 @@ fn check_destination(options: Options) {
 fn run(options: Options) {
   line = load(options.profile, profile.parse)
   grid = load(options.simulation, text => simulation.parse(text, line))
+  tracks = options.pigs.map(pig => track.follow(launch.parse(pig, grid.times), line, grid))
   check_destination(options)
   ppm = chart.draw(line, grid, options.width, options.height).to_ppm()
   io.save_or_print(options.out?.path(), add => add(ppm))
+  for i, followed in tracks { io.print_error(report.describe(i + 1, followed)) }
 
   // A few are a solver's overshoot, but a lot may mean that the file is in percent.
   strays = grid.samples.count(sample => sample.holdup < 0 or sample.holdup > 1)

@@ -41,6 +41,40 @@ test "the chart is saved at the size that's asked for" with scenarios {
   })
 }
 
+test "each pig's run is reported" with scenarios {
+  with_tool(() => {
+    pigs = "--pig 0,slip=20 -p 100s,slip=0,drive=10 --pig 59m"
+    expect run_command("line.csv flow.csv {small} {pigs}") == CommandResult {
+      stderr: """
+        pig 1: launched at 0:00:00, with 20% slip and 5% drive
+          stalls at 1000 m from 0:20:50 to 0:30:00
+          arrives at 0:40:25
+        pig 2: launched at 0:01:40, with 0% slip and 10% drive
+          arrives at 0:32:30
+        pig 3: launched at 0:59:00, with 5% slip and 5% drive
+          is still in the line, at 114 m, when the simulation ends at 1:00:00
+
+        """,
+    }
+  })
+}
+
+test "a pig that loses its flow on the level is reported" with scenarios {
+  with_tool(() => {
+    write_file("x", flow_csv.replace("0,1000,0,1", "0,1000,0,-0.1"))
+    expect run_command("line.csv x {small} --pig 0,slip=0").stderr
+      .ends_with("  has no forward flow at 500 m at 0:08:20, and isn't followed further\n")
+  })
+}
+
+test "a launch outside the simulation is refused, and nothing is saved" with scenarios {
+  with_tool(() => {
+    expect run_command("line.csv flow.csv {small} --pig 2h")
+      == refused("--pig 2h: the simulation only runs from 0 s to 3600 s")
+    expect read_file_bytes("c.ppm") is none
+  })
+}
+
 test "holdup that's out of range gets a warning" with scenarios {
   with_tool(() => {
     write_file("x", flow_csv.replace("3600,1000,1,", "3600,1000,85,"))

@@ -28,6 +28,20 @@ pub type Ending =
 
 pub data Track { pig: Pig, start: Point, legs: List<Leg>, end: Point, ending: Ending }
 
+pub data Stall { from: Point, to: Point }
+
+// A stall that lasts for several rows of the grid counts as one.
+pub fn Track.stalls(self) -> List<Stall> {
+  var stalls = List<Stall>()
+  for legs in @legs.chunks_by(leg => leg.is_stalled) {
+    if legs[0].is_stalled {
+      stalls.push(Stall { from: legs[0].from, to: legs[legs.size - 1].to })
+    }
+  }
+
+  stalls
+}
+
 pub fn follow(pig: Pig, line: Profile, grid: Grid) -> Track {
   require grid.times.first() <= pig.launch <= grid.times.last()
   claim terminates

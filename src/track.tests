@@ -49,6 +49,14 @@ test "a pig stalls partway up if the flow falls or reverses, and doesn't slide b
   expect track.ending == :out_of_time
 }
 
+test "stalled legs in a row are one stall" {
+  grid = grid_of([[0, 0], [0, 0], [2000, 2000], [0, 0], [0, 0]], 100 * second)
+  stalls = follow(Pig { launch: 0, slip: 0 }, line_of([0, 100]), grid).stalls()
+  expect stalls.map(
+    stall => (stall.from.position, stall.from.time / second, stall.to.time / second)
+  ) == [(0, 0, 150), (200_000, 250, 400)]
+}
+
 test "a track ends where the flow stops off a climb" {
   low = each(0, -3000)
   grid = grid_of([[2000, 2000], [low, low], [2000, 2000]], 200 * second)

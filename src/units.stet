@@ -22,6 +22,7 @@ pub type ElevationInMetres = F64 where -1e8 <= it <= 1e8, "must be within 100,00
 pub type TimeInSeconds = F64 where 0 <= it <= 1e9, "must be from 0 to 1,000,000,000"
 pub type MetresPerSecond = F64 where -1000 <= it <= 1000, "must be within 1,000 of 0"
 
+pub type Percent = Decimal(2)
 type Thousandths = Decimal(3)
 type Millionths = Decimal(6)
 

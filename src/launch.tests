@@ -1,0 +1,22 @@
+fn read(text: Str) -> Pig {
+  parse(text, Axis.of([60_000_000, 7_200_000_000]) else panic("they increase"))
+}
+
+fn why(text: Str) -> Text {
+  _ = read(text) catch e { return e.message.trim_prefix("--pig {text}: ") }
+  "accepted"
+}
+
+expect read("60") == Pig { launch: 60_000_000, slip: 500, drive: 500 }
+expect read("2h,drive=0") == Pig { launch: 7_200_000_000, slip: 500, drive: 0 }
+
+expect read("1h30m, drive=2.5%, slip=99.99")
+  == Pig { launch: 5_400_000_000, slip: 9999, drive: 250 }
+
+test "a pig that can't be launched is refused" {
+  expect why(each("", "soon", "nan", "-5", "1e99")) == "expected a time, such as 90s or 1h30m"
+  expect why(each("59.9", "2h1s")) == "the simulation only runs from 60 s to 7200 s"
+  expect why("1h,slip={each("100", "-1", "")}") == "slip is a percentage from 0 to 99.99"
+  expect why("1h,drive=-1") == "drive is a percentage from 0 to 10000"
+  expect why(each("1h,", "1h,mass=3", "1h,slip=1,slip=2")).starts_with("only slip=PERCENT and")
+}
