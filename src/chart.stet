@@ -3,14 +3,17 @@ import shading
 import ./canvas { Canvas }
 import ./heat_map
 import ./layout { Height, Layout, Span, Width }
+import ./pig_paths
 import ./profile { Profile }
 import ./simulation { Grid }
+import ./track { Track }
 
-pub fn draw(line: Profile, grid: Grid, width: Width, height: Height) -> Canvas {
+pub fn draw(line: Profile, grid: Grid, tracks: [Track], width: Width, height: Height) -> Canvas {
   distances = Span { low: line.start(), high: line.end() }
   times = Span { low: grid.times.first(), high: grid.times.last() }
   page = Layout(width, height, distances, times)
   var picture = Canvas(width, height, shading.white)
   heat_map.paint(edit picture, page, grid)
+  pig_paths.draw(edit picture, page, tracks)
   picture
 }

@@ -25,6 +25,9 @@ fn Scale.subpixel_of(self, value: Int) -> Int {
 
 pub fn Scale.pixel_of(self, value: Int) -> Int { @subpixel_of(value) / subpixels }
 
+// Like `pixel_of`, but with the fraction.
+pub fn Scale.position_of(self, value: Int) -> F32 { F32(@subpixel_of(value)) / F32(subpixels) }
+
 // The value at the middle of the scale's nth pixel.
 pub fn Scale.value_at(self, n: Int) -> F64 {
   F64(@span.low) + F64(@span.high - @span.low) * (F64(n) + 0.5) / F64(@pixels)
@@ -80,5 +83,7 @@ test "a scale spreads its span evenly, and keeps both ends" {
 }
 
 test "any value lands on any scale" (span: Span, pixels: Side, value: Int) {
-  expect 3 <= Scale { span, first_pixel: 3, pixels }.pixel_of(value) < 3 + pixels
+  scale = Scale { span, first_pixel: 3, pixels }
+  expect 3 <= scale.pixel_of(value) < 3 + pixels
+  expect scale.position_of(value).to_int() == scale.pixel_of(value)
 }

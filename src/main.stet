@@ -45,7 +45,7 @@ fn run(options: Options) {
   grid = load(options.simulation, text => simulation.parse(text, line))
   tracks = options.pigs.map(pig => track.follow(launch.parse(pig, grid.times), line, grid))
   check_destination(options)
-  ppm = chart.draw(line, grid, options.width, options.height).to_ppm()
+  ppm = chart.draw(line, grid, tracks, options.width, options.height).to_ppm()
   io.save_or_print(options.out?.path(), add => add(ppm))
   for i, followed in tracks { io.print_error(report.describe(i + 1, followed)) }
 

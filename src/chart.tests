@@ -1,0 +1,33 @@
+import shading { Rgb }
+import ./pig { Pig }
+
+// A kilometre of level pipe and one that climbs at 10%, for an hour. The holdup is a half. The flow
+// is 1 m/s for the first half hour, and `later_flow` after that.
+fn chart_of(later_flow: Int, pigs: [Pig], width: Width = 640, height: Height = 400) -> Canvas {
+  line = profile.parse("distance_m,elevation_m\n0,0\n1000,0\n2000,100\n")
+  rows = "0,0,0.5,1\n0,2000,0.5,1\n3600,0,0.5,{later_flow}\n3600,2000,0.5,{later_flow}"
+  grid = simulation.parse("time_s,distance_m,holdup,velocity_m_s\n{rows}", line)
+  draw(line, grid, pigs.map(pig => track.follow(pig, line, grid)), width, height)
+}
+
+const small = Layout(640, 400, Span { low: 0, high: 2000 }, Span { low: 0, high: 3600 })
+
+fn packed(color: Rgb) -> u32 { color.opaque().to_packed() }
+
+fn shown(picture: Canvas, metres: Int, seconds: Int) -> u32 {
+  packed(picture.at(small.across.pixel_of(metres), small.down.pixel_of(seconds)))
+}
+
+test "a pig's path and its stall are drawn over the holdup" {
+  picture = chart_of(2, [Pig { launch: 0, slip: 0 }])
+  expect shown(picture, 500, 500) == packed(pig_paths.moving.color)
+  expect shown(picture, 1000, 1400) == packed(pig_paths.stalled.color)
+  expect shown(picture, 1500, 2050) == packed(pig_paths.moving.color)
+  expect shown(picture, 500, 2050) == packed(heat_map.color_of(0.5))
+}
+
+test "a cross marks where a pig loses its flow" {
+  picture = chart_of(0, [Pig { launch: 1_300_000_000, slip: 0 }])
+  expect shown(picture, 500, 1800) == packed(shading.white)
+  expect shown(picture, 500, 2500) == packed(heat_map.color_of(0.5))
+}
