@@ -28,6 +28,12 @@ pub fn Canvas.set(edit self, x: Int, y: Int, color: Rgb) {
   @pixels[y * @width + x] = color
 }
 
+pub fn Canvas.fill(edit self, area: Rect, color: Rgb) {
+  for y in area.top..area.bottom() {
+    for x in area.left..area.right() { @set(x, y, color) }
+  }
+}
+
 // Encodes the picture as a binary PPM, in sRGB.
 pub fn Canvas.to_ppm(self) -> List<u8> {
   var bytes = "P6\n{@width} {@height}\n255\n".into_bytes()

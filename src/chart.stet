@@ -1,5 +1,6 @@
 // Puts the whole picture together.
 import shading
+import ./axes
 import ./canvas { Canvas }
 import ./heat_map
 import ./layout { Height, Layout, Span, Width }
@@ -14,6 +15,7 @@ pub fn draw(line: Profile, grid: Grid, tracks: [Track], width: Width, height: He
   page = Layout(width, height, distances, times)
   var picture = Canvas(width, height, shading.white)
   heat_map.paint(edit picture, page, grid)
+  axes.draw(edit picture, page)
   pig_paths.draw(edit picture, page, tracks)
   picture
 }

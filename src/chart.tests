@@ -31,3 +31,12 @@ test "a cross marks where a pig loses its flow" {
   expect shown(picture, 500, 1800) == packed(shading.white)
   expect shown(picture, 500, 2500) == packed(heat_map.color_of(0.5))
 }
+
+test "the ticks line up with the plot" {
+  picture = chart_of(2, [])
+  plot = small.plot()
+  expect picture.at(small.across.pixel_of(500), plot.bottom() + 3) != shading.white
+  expect picture.at(small.across.pixel_of(510), plot.bottom() + 3) == shading.white
+  expect picture.at(plot.left - 3, small.down.pixel_of(1200)) != shading.white
+  expect picture.at(plot.left - 3, small.down.pixel_of(1230)) == shading.white
+}

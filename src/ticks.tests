@@ -1,0 +1,24 @@
+fn labels(low: Int, high: Int, unit: Unit, most_steps: Int) -> Text {
+  choose(Span { low, high }, unit, most_steps).map(tick => tick.label).join(" ")
+}
+
+expect labels(0, 16_000_000, :kilometre, 9) == "0 2 4 6 8 10 12 14 16"
+expect labels(-60_000, 165_000, :metre, 3) == "0 100"
+expect labels(-60_000, 40_000, :metre, 2) == "-50 0"
+expect labels(1_000_000, 10_800_000_000, :hour, 6) == "0.5 1 1.5 2 2.5 3"
+expect labels(7, 8, :metre, 5) == "0.007 0.008"
+
+test "a unit is used once the span has three of it" {
+  expect distance_unit(Span { low: 5, high: 3_000_004 }) == :metre
+  expect distance_unit(Span { low: 5, high: 3_000_005 }) == :kilometre
+  expect [179, 180, 10_800].map(seconds => time_unit(Span { low: 0, high: seconds * 1_000_000 }))
+    == [:second, :minute, :hour]
+}
+
+type Steps = Int where 3 <= it <= 200
+
+test "any span gets a few ticks, all inside it" (span: Span, most_steps: Steps) {
+  ticks = choose(span, time_unit(span), most_steps)
+  expect 1 <= ticks.size <= most_steps + 1
+  expect ticks.all(tick => span.low <= tick.value <= span.high)
+}
