@@ -7,6 +7,7 @@ import ./layout { Height, Layout, Span, Width }
 import ./pig_paths
 import ./profile { Profile }
 import ./simulation { Grid }
+import ./terrain
 import ./track { Track }
 
 pub fn draw(line: Profile, grid: Grid, tracks: [Track], width: Width, height: Height) -> Canvas {
@@ -16,6 +17,7 @@ pub fn draw(line: Profile, grid: Grid, tracks: [Track], width: Width, height: He
   var picture = Canvas(width, height, shading.white)
   heat_map.paint(edit picture, page, grid)
   axes.draw(edit picture, page)
+  terrain.draw(edit picture, page, line, tracks)
   pig_paths.draw(edit picture, page, tracks)
   picture
 }

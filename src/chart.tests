@@ -40,3 +40,19 @@ test "the ticks line up with the plot" {
   expect picture.at(plot.left - 3, small.down.pixel_of(1200)) != shading.white
   expect picture.at(plot.left - 3, small.down.pixel_of(1230)) == shading.white
 }
+
+// The rows of the elevation strip that have this color, at a distance.
+fn strip_rows(picture: Canvas, metres: Int, color: Rgb) -> List<Int> {
+  (strip, x) = (small.strip(), small.across.pixel_of(metres))
+  List
+    .filled_by(strip.height, y => y)
+    .filter(y => packed(picture.at(x, strip.top + y)) == packed(color))
+}
+
+test "the profile is the right way up, and shows the climbs that stall a pig" {
+  red = pig_paths.stalled.color
+  picture = chart_of(2, [Pig { launch: 0 }])
+  expect strip_rows(picture, 500, red) == []
+  expect strip_rows(picture, 1900, red)[0] < strip_rows(picture, 1100, red)[0]
+  expect strip_rows(chart_of(2, [Pig { launch: 0, drive: 1000 }]), 1500, red) == []
+}

@@ -36,6 +36,7 @@ pub fn Scale.value_at(self, n: Int) -> F64 {
 const left_margin = 90
 const right_margin = 110
 const top_margin = 44
+const gap_below_strip = 40
 const bottom_margin = 60
 
 // Distance runs across the plot, and time runs down it.
@@ -57,7 +58,8 @@ pub fn Layout.new(width: Width, height: Height, distances: Span, times: Span) ->
     pixels: width - left_margin - right_margin,
   }
 
-  down = Scale { span: times, first_pixel: top_margin, pixels: height - top_margin - bottom_margin }
+  plot_top = top_margin + strip_height(height) + gap_below_strip
+  down = Scale { span: times, first_pixel: plot_top, pixels: height - plot_top - bottom_margin }
   Layout { width, height, across, down }
 }
 
@@ -69,6 +71,13 @@ pub fn Layout.plot(self) -> Rect {
     height: @down.pixels,
   }
 }
+
+// The elevation profile goes here, above the plot and on the same scale of distance.
+pub fn Layout.strip(self) -> Rect {
+  Rect { ..@plot(), top: top_margin, height: strip_height(@height) }
+}
+
+fn strip_height(height: Height) -> Side { height / 7 }
 
 pub proof fn everything_lands_in_the_picture(layout: Layout, distance: Int, time: Int) {
   claim 0 <= layout.across.pixel_of(distance) < layout.width

@@ -18,3 +18,8 @@ test "one point makes a dot, and none makes nothing" {
 test "a line may run off the picture" {
   expect ink(1, [middle_of(3, -20), middle_of(3, 20)], 3) == [1, 1, 1, 1, 1]
 }
+
+test "a path is followed to an x" {
+  path = [vec2(1, 1), vec2(3, 5), vec2(3, 9), vec2(4, 9)]
+  expect [0, 2, 3, 7].map(x => point_at_x(path, F32(x))) == [path[0], vec2(2, 3), path[1], path[3]]
+}
