@@ -53,6 +53,11 @@ pub fn mark_left(edit canvas: Canvas, area: Rect, y: Int, text: Str) {
   label(edit canvas, text, area.left - 14, y, :right)
 }
 
+pub fn mark_right(edit canvas: Canvas, area: Rect, y: Int, text: Str) {
+  canvas.fill(Rect { left: area.right(), top: y, width: tick_length, height: 1 }, ink)
+  label(edit canvas, text, area.right() + 10, y, :left)
+}
+
 pub fn label(edit canvas: Canvas, text: Str, x: Int, y: Int, anchor: Anchor) {
   lettering.write(edit canvas, text, x, y, anchor, ink)
 }

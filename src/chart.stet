@@ -4,6 +4,7 @@ import ./axes
 import ./canvas { Canvas }
 import ./heat_map
 import ./layout { Height, Layout, Span, Width }
+import ./legend
 import ./pig_paths
 import ./profile { Profile }
 import ./simulation { Grid }
@@ -18,6 +19,7 @@ pub fn draw(line: Profile, grid: Grid, tracks: [Track], width: Width, height: He
   heat_map.paint(edit picture, page, grid)
   axes.draw(edit picture, page)
   terrain.draw(edit picture, page, line, tracks)
+  legend.draw(edit picture, page, tracks)
   pig_paths.draw(edit picture, page, tracks)
   picture
 }

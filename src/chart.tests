@@ -20,7 +20,7 @@ fn shown(picture: Canvas, metres: Int, seconds: Int) -> u32 {
 
 test "a pig's path and its stall are drawn over the holdup" {
   picture = chart_of(2, [Pig { launch: 0, slip: 0 }])
-  expect shown(picture, 500, 500) == packed(pig_paths.moving.color)
+  expect shown(picture, 250, 250) == packed(pig_paths.moving.color)
   expect shown(picture, 1000, 1400) == packed(pig_paths.stalled.color)
   expect shown(picture, 1500, 2050) == packed(pig_paths.moving.color)
   expect shown(picture, 500, 2050) == packed(heat_map.color_of(0.5))
@@ -55,4 +55,33 @@ test "the profile is the right way up, and shows the climbs that stall a pig" {
   expect strip_rows(picture, 500, red) == []
   expect strip_rows(picture, 1900, red)[0] < strip_rows(picture, 1100, red)[0]
   expect strip_rows(chart_of(2, [Pig { launch: 0, drive: 1000 }]), 1500, red) == []
+}
+
+test "a pig's number is in the middle of its longest run" {
+  picture = chart_of(2, [Pig { launch: 0, slip: 0 }])
+  (x, y) = (small.across.pixel_of(500), small.down.pixel_of(500))
+  expect packed(picture.at(x, y - 8)) == packed(pig_paths.moving.color)
+  expect packed(picture.at(x, y)) == packed(shading.srgb(0x20140a))
+}
+
+test "the color bar runs from none at the bottom to full at the top" {
+  (picture, plot) = (chart_of(2, []), small.plot())
+  expect picture.at(plot.right() + 35, plot.top) == heat_map.color_of(1)
+  expect picture.at(plot.right() + 35, plot.bottom() - 1) == heat_map.color_of(0)
+}
+
+type Extra = Int where 0 <= it <= 60
+type Flow = Int where -1 <= it <= 3
+type Launch = Int where 0 <= it <= 3_600_000_000
+
+test "any pig can be drawn, in a picture of any shape" (
+  launch: Launch,
+  slip: pig.Slip,
+  drive: pig.Drive,
+  later_flow: Flow,
+  wider: Extra,
+  taller: Extra,
+) {
+  picture = chart_of(later_flow, [Pig { launch, slip, drive }], 640 + wider, 400 + taller)
+  expect picture.width == 640 + wider and picture.height == 400 + taller
 }
