@@ -1,0 +1,18 @@
+#!/bin/sh
+# Runs the built program, $PROGRAM, on a grid and a profile that are much finer than the picture.
+set -eu
+
+example=$(dirname "$0")/../example
+sh "$example/simulate.sh" 2000 500 > flow.csv
+awk 'BEGIN {
+  print "distance_m,elevation_m"
+  for (i = 0; i <= 200000; i++) printf "%.2f,%.3f\n", i * 0.08, 20 * sin(i / 8000)
+}' > line.csv
+
+# The flow is never below 1 m/s and the gradient never above 4%, so no pig may stall. The last is
+# launched with 2 hours to go, into a flow that's at least 2 m/s and soon 2.5 m/s.
+"$PROGRAM" line.csv flow.csv $(seq -f '--pig=%gm' 0 30 240) --width 4000 --height 3000 \
+  -o chart.ppm 2> report
+[ "$(grep -c 'arrives at' report)" -eq 9 ]
+[ "$(grep -c 'stalls at' report)" -eq 0 ]
+[ "$(wc -c < chart.ppm)" -eq $((17 + 4000 * 3000 * 3)) ]
