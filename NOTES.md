@@ -20,3 +20,23 @@
 4. Every distance and time lands on a pixel inside the picture.
 5. A pixel's holdup is held between none and full before it's colored.
 6. A pocket of liquid never vanishes from the chart for being smaller than a pixel.
+
+## Other rules
+- Input is rounded to the nearest millimetre, microsecond and mm/s. Slip and drive take two decimal
+  places.
+- A pig's speed is rounded up to a whole mm/s, and the time at which it enters a new segment or cell
+  of the grid is rounded up to a microsecond. Travel of less than a millimetre is carried forward,
+  and counts toward its speed.
+- Halfway between two samples, the later or further one gives the flow. At a point of the profile,
+  the segment ahead gives the slope.
+- A climb that's exactly as steep as the drive allows doesn't stall the pig.
+- Pigs don't affect the holdup or each other, so their paths may cross.
+- A launch before the simulation's first time, or after its last, is refused.
+- The grid has to reach to within one of its steps of each end of the line. Samples beyond the
+  line's ends have no pixel of their own.
+- A pixel with samples in it shows the wettest of them. Any other is interpolated.
+- Holdup outside 0 to 1 gets a warning. A cell that isn't a finite number is refused.
+- So that the arithmetic stays exact, input is refused beyond 100,000 km, 1,000,000,000 s or
+  1,000 m/s, or with a negative distance or time. Drive goes up to 10,000%.
+- The picture is from 640 by 400 to 10,000 by 10,000 pixels. Its lettering stays the same size.
+- The chart is never written over an input, or to a terminal.

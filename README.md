@@ -1,3 +1,65 @@
 # Holdup Along The Line
 
-Charts liquid holdup along a pipeline against distance and time, with pig paths drawn over it.
+Charts liquid holdup along a pipeline as a PPM picture, with distance across and time down, under
+the line's elevation profile. It draws the paths of pigs over that, and shows where they stall.
+
+## Running it
+
+    stet release -o out/holdup
+    sh example/simulate.sh > /tmp/flow.csv    # made-up results for the example line
+    out/holdup example/profile.csv /tmp/flow.csv -o /tmp/chart.ppm \
+      --pig 0,drive=10 --pig 45m --pig 2h,slip=15,drive=3
+
+Without `-o`, the chart goes to standard output. It's 1200 by 800 pixels unless you give `--width`
+and `--height`. Each pig's run is reported on standard error, under the number that it has on the
+chart:
+
+    pig 2: launched at 0:45:00, with 5% slip and 5% drive
+      stalls at 7200 m from 2:10:42 to 3:45:00
+      stalls at 7700 m from 3:51:27 to 4:01:00
+      arrives at 5:02:50
+
+It exits with 2 for input that it can't use, and with 1 if it can't write the chart.
+
+## The files
+
+Both are CSV with a header row. Other columns are ignored.
+
+| File | Columns | Rows |
+|-|-|-|
+| Profile | `distance_m`, `elevation_m` | Points from the inlet to the outlet, with distance measured along the pipe |
+| Simulation | `time_s`, `distance_m`, `holdup`, `velocity_m_s` | One for each pair of a time and a distance, in any order. The steps needn't be even |
+
+Holdup is the liquid fraction, from 0 to 1. The velocity is that of the flow that drives the pig.
+
+## The pigs
+
+`--pig TIME[,slip=PERCENT][,drive=PERCENT]` launches a pig from the inlet. The time is on the
+simulation's clock, in seconds or as in `1h30m`. Slip and drive are both 5 unless you say.
+
+- **Slip** is the share of the flow velocity that's lost through the bypass. With 5% slip, a pig
+  moves at 1.9 m/s in a flow of 2 m/s. The flow at a pig is that of the nearest sample.
+- **Drive** is the steepest gradient (rise over length of pipe) that the pig can climb in a flow of
+  1 m/s. It grows with the square of the flow, so 5% drive climbs 20% at 2 m/s. On anything steeper
+  the pig stalls until the flow rises enough. Stalls, and the climbs that cause them, are red.
+- If the flow stops or reverses where the line doesn't climb, the pig's path ends at a cross.
+
+## What's proved, and what's tested
+
+Proved, for every track that's worked out from a profile and a grid:
+- A pig starts at the inlet at its launch time, never jumps or moves backwards, and never passes the
+  end of the line.
+- It's never faster than the flow where it is, with reverse flow counted as none. It moves at that
+  flow less its slip, rounded as NOTES.md says.
+- It stands still exactly where a climb is too steep for its drive, and so never off a climb.
+- Its track ends only at the outlet, at the end of the simulation, or where there's neither forward
+  flow nor a climb.
+
+Proved of the picture:
+- Every distance and time maps to a pixel inside it.
+- Holdup below 0 is held at 0 and above 1 at 1, and any other is left alone. That only a held value
+  is colored is checked by its type, at run time where need be.
+
+Only tested: reading the files and `--pig`, putting each sample in its place on the grid, that a
+value maps to the right pixel, that a slug smaller than a pixel still shows, all of the drawing, and
+the report. Nothing here has been compared with a real pig run.
