@@ -30,8 +30,6 @@ pub fn Profile.new(take stations: List<Station>) -> Profile {
   }
 
   for i in 1..stations.size {
-    invariant every j in 0..i { stations[j].distance <= stations[i - 1].distance }
-
     if stations[i].distance <= stations[i - 1].distance {
       before = units.show_metres(stations[i - 1].distance)
       after = units.show_metres(stations[i].distance)

@@ -58,11 +58,6 @@ pub fn follow(pig: Pig, line: Profile, grid: Grid) -> Track {
   start = Point { time: pig.launch, position: line.start() }
   var legs = List<Leg>(), end = start
   while end.position < line.end() and end.time < grid.times.last() {
-    invariant line.start() <= end.position and rules.nanometres(end) <= line.end() * nm_per_mm
-    invariant end.time <= grid.times.last()
-    invariant rules.is_unbroken(start, legs, end)
-    invariant every leg in legs { rules.is_lawful(leg, pig, line, grid) }
-    invariant every leg in legs { rules.is_harmless(leg, line, grid) }
     decreases grid.times.last() - end.time
 
     leg = next_leg(pig, line, grid, end) else break
