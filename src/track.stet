@@ -45,12 +45,13 @@ pub fn Track.stalls(self) -> List<Stall> {
 pub fn follow(pig: Pig, line: Profile, grid: Grid) -> Track {
   require grid.times.first() <= pig.launch <= grid.times.last()
   claim terminates
-  claim result.pig == pig and result.start == Point { time: pig.launch, position: line.start() }
+  claim result.pig == pig and result.start.time == pig.launch
+  claim result.start.position == rules.inlet(line) and result.start.carry == 0
   claim rules.is_unbroken(result.start, result.legs, result.end)
   claim every leg in result.legs { rules.is_lawful(leg, pig, line, grid) }
   claim every leg in result.legs { rules.is_harmless(leg, line, grid) }
-  claim (result.ending == :arrived) == (result.end.position == line.end())
-  claim if result.ending == :out_of_time { result.end.time == grid.times.last() }
+  claim (result.ending == :arrived) == (result.end.position == rules.outlet(line))
+  claim if result.ending == :out_of_time { result.end.time == rules.last_time(grid) }
   claim if result.ending == :no_flow {
     rules.is_becalmed(result.end, place_of(line, grid, result.end), line, grid)
   }

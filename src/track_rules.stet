@@ -17,7 +17,7 @@ pub spec fn is_unbroken(start: Point, legs: [Leg], end: Point) -> Bool {
 // of the line, outrun the flow, or pause anywhere but on a climb.
 pub spec fn is_harmless(leg: Leg, line: Profile, grid: Grid) -> Bool {
   stays_in_its_place(leg, line, grid)
-    and leg.from.position <= leg.to.position <= line.stations[line.stations.size - 1].distance
+    and leg.from.position <= leg.to.position <= outlet(line)
     and 0 <= travel(leg) <= max(flow_at(leg.place, grid), 0) * duration(leg)
     and (travel(leg) > 0 or rise(leg.place, line) > 0)
 }
@@ -43,7 +43,7 @@ pub spec fn is_becalmed(point: Point, place: Place, line: Profile, grid: Grid) -
 spec fn stays_in_its_place(leg: Leg, line: Profile, grid: Grid) -> Bool {
   last_mm =
     max(leg.from.position, if leg.to.carry > 0 { leg.to.position } else { leg.to.position - 1 })
-  leg.from.time < leg.to.time <= grid.times.last()
+  leg.from.time < leg.to.time <= last_time(grid)
     and is_in(leg.place, leg.from.time, leg.from.position, line, grid)
     and is_in(leg.place, leg.to.time - 1, last_mm, line, grid)
 }
@@ -71,6 +71,10 @@ spec fn rise(place: Place, line: Profile) -> Int {
 spec fn flow_at(place: Place, grid: Grid) -> Int {
   grid.samples[place.row * grid.distances.samples.size + place.column].velocity
 }
+
+pub spec fn inlet(line: Profile) -> Int { line.stations[0].distance }
+pub spec fn outlet(line: Profile) -> Int { line.stations[line.stations.size - 1].distance }
+pub spec fn last_time(grid: Grid) -> Int { grid.times.samples[grid.times.samples.size - 1] }
 
 pub spec fn nanometres(point: Point) -> Int { point.position * 1_000_000 + point.carry }
 spec fn travel(leg: Leg) -> Int { nanometres(leg.to) - nanometres(leg.from) }
