@@ -51,6 +51,8 @@ pub type Anchor = left | middle | right
 
 // The label is centered on y.
 pub fn write(edit canvas: Canvas, text: Str, x: Int, y: Int, anchor: Anchor, color: Rgb) {
+  require has_glyphs(text)
+
   var left = match anchor {
     :left => x
     :middle => x - width_of(text) / 2
@@ -67,7 +69,15 @@ pub fn write(edit canvas: Canvas, text: Str, x: Int, y: Int, anchor: Anchor, col
   }
 }
 
-pub fn width_of(text: Str) -> Int { text.bytes.sum(character => advance(character)) - letter_gap }
+pub fn width_of(text: Str) -> Int {
+  require has_glyphs(text)
+
+  text.bytes.sum(character => advance(character)) - letter_gap
+}
+
+pub fn has_glyphs(text: Str) -> Bool {
+  text.bytes.all(character => strokes_of(character) is not none)
+}
 
 fn advance(character: u8) -> Int {
   if character == ' ' { return 5 }
