@@ -9,6 +9,8 @@ pub type Axis { pub readonly samples: List<Coordinate> }
 
 // Returns none unless there are two samples or more, in increasing order.
 pub fn Axis.of(take samples: List<Coordinate>) -> Axis? {
+  claim if result is some(axis) { axis.samples == samples }
+
   if samples.size < 2 { return none }
   for i in 1..samples.size {
     if samples[i] <= samples[i - 1] { return none }

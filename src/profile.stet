@@ -25,6 +25,11 @@ pub fn parse(text: Str) -> Profile {
 }
 
 pub fn Profile.new(take stations: List<Station>) -> Profile {
+  claim succeeds
+    == (stations.size >= 2
+      and every i in 1..stations.size { stations[i - 1].distance < stations[i].distance })
+  claim if succeeds { result.stations == stations }
+
   if stations.size < 2 {
     fail BadInput { message: "a line needs at least two points" }
   }

@@ -1,4 +1,6 @@
 // A simulation's results: holdup and flow velocity on a grid of distance and time.
+part simulation_proofs
+
 import csv
 import ./axis { Axis, Coordinate }
 import ./profile { Profile }
@@ -15,10 +17,22 @@ pub type Grid {
   pub readonly distances: Axis,
   pub readonly samples: List<Sample>,
 }
-  claim @samples.size == @times.size() * @distances.size()
+  claim @samples.size == @times.samples.size * @distances.samples.size
+  claim is_in_place(@samples, @times.samples, @distances.samples)
+
+// The sample at each row and column is the one for that row's time and that column's distance.
+pub spec fn is_in_place(samples: [Sample], times: [Coordinate], distances: [Coordinate]) -> Bool {
+  every i, sample in samples {
+    distances.size > 0
+      and i / distances.size < times.size
+      and sample.time == times[i / distances.size]
+      and sample.distance == distances[i % distances.size]
+  }
+}
 
 pub fn Grid.at(self, row: Size, column: Size) -> Sample {
   require row < @times.size() and column < @distances.size()
+  claim result.time == @times.samples[row] and result.distance == @distances.samples[column]
 
   @samples[row * @distances.size() + column]
 }
@@ -56,6 +70,8 @@ pub fn parse(text: Str, line: Profile) -> Grid {
 
 // Takes one sample for each pair of a time and a distance, in any order.
 pub fn Grid.new(take samples: List<Sample>) -> Grid {
+  claim if succeeds { is_permutation(result.samples, old samples) }
+
   (some(times), some(distances)) = (
     axis_of(samples, sample => sample.time),
     axis_of(samples, sample => sample.distance),
@@ -73,10 +89,15 @@ pub fn Grid.new(take samples: List<Sample>) -> Grid {
     fail BadInput { message: "there's no row for {first_gap(samples, times, distances)}" }
   }
 
+  proof full_grid_is_in_place(samples, times, distances)
   Grid { times, distances, samples }
 }
 
 fn axis_of(samples: [Sample], coordinate: fn(Sample) -> Coordinate) -> Axis? {
+  claim if result is some(axis) {
+    every sample in samples { axis.samples.has(coordinate(sample)) }
+  }
+
   var seen = Set<Coordinate>()
   for sample in samples { seen.add(coordinate(sample)) }
   Axis.of(seen.keys().sorted())

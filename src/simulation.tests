@@ -28,6 +28,47 @@ test "a grid has each place exactly once" {
   expect refusal("0,0,0,1\n0,100,0,1\n9,0,0,1\n9,0,0,2") == "there are two rows for 0 m at 9 s"
 }
 
+type Step = Int where 1 <= it <= 1_000_000
+type Steps = List<Step> where 2 <= it.size <= 6
+
+// A sample for each place on a grid with these steps, in a random order. No two velocities match.
+fn shuffled_samples(time_steps: Steps, distance_steps: Steps, seed: u32) -> List<Sample> {
+  var samples = List<Sample>()
+  for row in 0..time_steps.size {
+    for column in 0..distance_steps.size {
+      (time, distance) = (time_steps[..row].sum(), distance_steps[..column].sum())
+      samples.push(Sample { time, distance, holdup: 0, velocity: row * 10 + column })
+    }
+  }
+
+  var rng = random.new(seed)
+  rng.shuffle(edit samples)
+  samples
+}
+
+test "any full grid is accepted" (time_steps: Steps, distance_steps: Steps, seed: u32) {
+  samples = shuffled_samples(time_steps, distance_steps, seed)
+  grid = Grid.new(samples)
+  expect samples.all(sample => grid.at(sample.velocity / 10, sample.velocity % 10) == sample)
+}
+
+test "a missing row is named, and a repeated one can't make up for it" (
+  time_steps: Steps,
+  distance_steps: Steps,
+  seed: u32,
+) {
+  var samples = shuffled_samples(time_steps, distance_steps, seed)
+  lost = samples.remove(0)
+  expect Grid.new(samples) fails BadInput {
+    message: "there's no row for {show_place(lost.time, lost.distance)}",
+  }
+
+  repeated = Sample { ..samples[0], velocity: -1 }
+  expect Grid.new(samples + [repeated]) fails BadInput {
+    message: "there are two rows for {show_place(repeated.time, repeated.distance)}",
+  }
+}
+
 test "a grid has to cover the line, though it may sample the middle of each section" {
   expect refusal("0,25,0,1\n0,75,0,1\n9,25,0,1\n9,75,0,1") == "accepted"
   expect refusal("0,0,0,1\n0,0.1,0,1\n9,0,0,1\n9,0.1,0,1")
