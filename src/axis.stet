@@ -30,6 +30,11 @@ pub spec fn Axis.is_in_cell(self, value: Int, cell: Int) -> Bool {
     and (cell == @samples.size - 1 or value - @samples[cell] < @samples[cell + 1] - value)
 }
 
+pub proof fn Axis.cell_is_nearest(self, value: Int, cell: Int) {
+  require @is_in_cell(value, cell)
+  claim every other in @samples { (@samples[cell] - value).abs() <= (other - value).abs() }
+}
+
 pub fn Axis.cell_at(self, value: Coordinate) -> Size {
   claim @is_in_cell(value, result)
 

@@ -53,7 +53,7 @@ pub fn follow(pig: Pig, line: Profile, grid: Grid) -> Track {
   claim (result.ending == :arrived) == (result.end.position == rules.outlet(line))
   claim if result.ending == :out_of_time { result.end.time == rules.last_time(grid) }
   claim if result.ending == :no_flow {
-    rules.is_becalmed(result.end, place_of(line, grid, result.end), line, grid)
+    any place: Place { rules.is_becalmed(result.end, place, line, grid) }
   }
 
   start = Point { time: pig.launch, position: line.start() }
@@ -95,7 +95,7 @@ fn next_leg(pig: Pig, line: Profile, grid: Grid, from: Point) -> Leg? {
   }
 
   claim if result is none {
-    rules.is_becalmed(from, place_of(line, grid, from), line, grid)
+    any place: Place { rules.is_becalmed(from, place, line, grid) }
   }
 
   place = place_of(line, grid, from)

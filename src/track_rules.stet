@@ -2,7 +2,7 @@
 // written apart from the code that moves the pig.
 import ./pig { Pig }
 import ./profile { Profile }
-import ./simulation { Grid }
+import ./simulation { Grid, Sample }
 import ./track { Leg, Place, Point }
 
 // Each leg starts where the one before it ended.
@@ -20,6 +20,37 @@ pub spec fn is_harmless(leg: Leg, line: Profile, grid: Grid) -> Bool {
     and leg.from.position <= leg.to.position <= outlet(line)
     and 0 <= travel(leg) <= max(flow_at(leg.place, grid), 0) * duration(leg)
     and (travel(leg) > 0 or rise(leg.place, line) > 0)
+}
+
+// The same limit on speed, with no rows or columns. At each microsecond and millimetre of a leg,
+// the pig is no faster than a sample that's as near as any other, by its own time and distance.
+pub proof fn never_outruns_the_nearest_sample(
+  leg: Leg,
+  line: Profile,
+  grid: Grid,
+  time: Int,
+  position: Int,
+) {
+  require is_harmless(leg, line, grid)
+  require leg.from.time <= time < leg.to.time, leg.from.position <= position <= last_mm(leg)
+  claim any sample in grid.samples {
+    is_nearest(sample, time, position, grid)
+      and travel(leg) <= max(sample.velocity, 0) * duration(leg)
+  }
+
+  (row, column) = (leg.place.row, leg.place.column)
+  local = grid.samples[row * grid.distances.samples.size + column]
+  prove local.time == grid.times.samples[row] and local.distance == grid.distances.samples[column]
+  grid.times.cell_is_nearest(time, row)
+  grid.distances.cell_is_nearest(position, column)
+  prove is_nearest(local, time, position, grid)
+}
+
+spec fn is_nearest(sample: Sample, time: Int, position: Int, grid: Grid) -> Bool {
+  every other in grid.samples {
+    (sample.time - time).abs() <= (other.time - time).abs()
+      and (sample.distance - position).abs() <= (other.distance - position).abs()
+  }
 }
 
 // The pig stands still if the climb is too steep for it. Otherwise it moves at the flow less its
@@ -41,11 +72,13 @@ pub spec fn is_becalmed(point: Point, place: Place, line: Profile, grid: Grid) -
 // The leg's first and last microsecond and millimetre are all in its place, so the flow and the
 // slope there are the local ones all along it.
 spec fn stays_in_its_place(leg: Leg, line: Profile, grid: Grid) -> Bool {
-  last_mm =
-    max(leg.from.position, if leg.to.carry > 0 { leg.to.position } else { leg.to.position - 1 })
   leg.from.time < leg.to.time <= last_time(grid)
     and is_in(leg.place, leg.from.time, leg.from.position, line, grid)
-    and is_in(leg.place, leg.to.time - 1, last_mm, line, grid)
+    and is_in(leg.place, leg.to.time - 1, last_mm(leg), line, grid)
+}
+
+spec fn last_mm(leg: Leg) -> Int {
+  max(leg.from.position, if leg.to.carry > 0 { leg.to.position } else { leg.to.position - 1 })
 }
 
 spec fn is_in(place: Place, time: Int, position: Int, line: Profile, grid: Grid) -> Bool {
