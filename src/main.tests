@@ -59,6 +59,26 @@ test "each pig's run is reported" with scenarios {
   })
 }
 
+test "each stall is reported once, even one that outlasts the simulation" with scenarios {
+  with_tool(() => {
+    var rows = "time_s,distance_m,holdup,velocity_m_s\n"
+    for i, flow in [1, 1, 1, 1, 1, 1, 1, 2, 0, -1, 1] {
+      rows += "{i * 200},0,0,{flow}\n{i * 200},2000,0,{flow}\n"
+    }
+
+    write_file("x", rows)
+    expect run_command("line.csv x {small} --pig 0,slip=0") == CommandResult {
+      stderr: """
+        pig 1: launched at 0:00:00, with 0% slip and 5% drive
+          stalls at 1000 m from 0:16:40 to 0:21:40
+          stalls at 1400 m from 0:25:00 to 0:33:20
+          is still in the line, at 1400 m, when the simulation ends at 0:33:20
+
+        """,
+    }
+  })
+}
+
 test "a pig that loses its flow on the level is reported" with scenarios {
   with_tool(() => {
     write_file("x", flow_csv.replace("0,1000,0,1", "0,1000,0,-0.1"))

@@ -61,6 +61,11 @@ fn fill_below(edit canvas: Canvas, area: Rect, points: [Vec2]) {
 }
 
 fn stalling_segments(tracks: [Track]) -> Set<Size> {
+  claim every segment: Size {
+    result.has(segment)
+      == tracks.any(track => track.legs.any(leg => leg.is_stalled and leg.place.segment == segment))
+  }
+
   var segments = Set<Size>()
   for track in tracks {
     for leg in track.legs {

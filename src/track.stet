@@ -26,16 +26,43 @@ pub type Ending =
   | out_of_time  // The simulation ended first.
   | no_flow  // The flow stopped or reversed off a climb, where a pig may neither move nor pause.
 
-pub data Track { pig: Pig, start: Point, legs: List<Leg>, end: Point, ending: Ending }
+// Only `follow` makes one, so its claims hold of every track that's drawn or reported.
+pub type Track {
+  pub readonly pig: Pig,
+  pub readonly start: Point,
+  pub readonly legs: List<Leg>,
+  pub readonly end: Point,
+  pub readonly ending: Ending,
+}
+  claim rules.is_unbroken(@start, @legs, @end)
+  claim every leg in @legs { rules.is_truly_marked(leg) }
 
 pub data Stall { from: Point, to: Point }
 
 // A stall that lasts for several rows of the grid counts as one.
 pub fn Track.stalls(self) -> List<Stall> {
+  claim every stall in result { rules.is_a_pause(stall, @legs) }
+  claim rules.has_every_pause(result, @legs)
+  claim rules.are_apart(result)
+
   var stalls = List<Stall>()
-  for legs in @legs.chunks_by(leg => leg.is_stalled) {
-    if legs[0].is_stalled {
-      stalls.push(Stall { from: legs[0].from, to: legs[legs.size - 1].to })
+  for i, leg in @legs {
+    invariant every stall in stalls { rules.is_a_pause(stall, @legs) }
+    invariant rules.has_every_pause(stalls, @legs[..i])
+    invariant rules.are_apart(stalls)
+    invariant if i == 0 {
+      stalls.size == 0
+    } else if @legs[i - 1].is_stalled {
+      stalls.size > 0 and stalls[stalls.size - 1].to == @legs[i - 1].to
+    } else {
+      stalls.size == 0 or stalls[stalls.size - 1].to.time < @legs[i - 1].to.time
+    }
+
+    if not leg.is_stalled { continue }
+    if i > 0 and @legs[i - 1].is_stalled {
+      stalls[stalls.size - 1].to = leg.to
+    } else {
+      stalls.push(Stall { from: leg.from, to: leg.to })
     }
   }
 
@@ -47,7 +74,6 @@ pub fn follow(pig: Pig, line: Profile, grid: Grid) -> Track {
   claim terminates
   claim result.pig == pig and result.start.time == pig.launch
   claim result.start.position == rules.inlet(line) and result.start.carry == 0
-  claim rules.is_unbroken(result.start, result.legs, result.end)
   claim every leg in result.legs { rules.is_lawful(leg, pig, line, grid) }
   claim every leg in result.legs { rules.is_harmless(leg, line, grid) }
   claim (result.ending == :arrived) == (result.end.position == rules.outlet(line))

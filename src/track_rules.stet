@@ -3,7 +3,7 @@
 import ./pig { Pig }
 import ./profile { Profile }
 import ./simulation { Grid, Sample }
-import ./track { Leg, Place, Point }
+import ./track { Leg, Place, Point, Stall }
 
 // Each leg starts where the one before it ended.
 pub spec fn is_unbroken(start: Point, legs: [Leg], end: Point) -> Bool {
@@ -60,6 +60,56 @@ pub spec fn is_lawful(leg: Leg, pig: Pig, line: Profile, grid: Grid) -> Bool {
   if is_too_steep(leg.place, pig, line, grid) { return leg.is_stalled and travel(leg) == 0 }
   speed = (flow_at(leg.place, grid) * (10_000 - pig.slip)).ceil_div(10_000)
   not leg.is_stalled and speed * (duration(leg) - 1) < travel(leg) <= speed * duration(leg)
+}
+
+// A leg takes some time, and is marked as stalled just if the pig doesn't move.
+pub spec fn is_truly_marked(leg: Leg) -> Bool {
+  duration(leg) > 0 and leg.is_stalled == (travel(leg) == 0)
+}
+
+// The stall runs from the start of a stalled leg to the end of one, and at no time in between is
+// the pig moving, or anywhere else.
+pub spec fn is_a_pause(stall: Stall, legs: [Leg]) -> Bool {
+  stall.from.time < stall.to.time
+    and stall.from.position == stall.to.position
+    and (any leg in legs { leg.is_stalled and leg.from == stall.from })
+    and (any leg in legs { leg.is_stalled and leg.to == stall.to })
+    and every leg in legs {
+      if leg.from.time < stall.to.time and stall.from.time < leg.to.time {
+        travel(leg) == 0 and leg.from.position == stall.from.position
+      }
+    }
+}
+
+// Whenever the pig stands still, it's in one of the stalls.
+pub spec fn has_every_pause(stalls: [Stall], legs: [Leg]) -> Bool {
+  every leg in legs {
+    if travel(leg) == 0 {
+      any stall in stalls {
+        stall.from.time <= leg.from.time and leg.to.time <= stall.to.time
+      }
+    }
+  }
+}
+
+// The stalls are in order, and one pause is never shown as two.
+pub spec fn are_apart(stalls: [Stall]) -> Bool {
+  every i in 1..stalls.size { stalls[i - 1].to.time < stalls[i].from.time }
+}
+
+// What the report and the chart call a stall is always on a climb.
+pub proof fn every_stall_is_on_a_climb(pig: Pig, line: Profile, grid: Grid) {
+  require grid.times.samples[0] <= pig.launch <= last_time(grid)
+  claim every stall in track.follow(pig, line, grid).stalls() {
+    is_on_a_climb(stall.from.position, line)
+  }
+}
+
+spec fn is_on_a_climb(position: Int, line: Profile) -> Bool {
+  any i in 0..line.stations.size - 1 {
+    line.stations[i].distance <= position < line.stations[i + 1].distance
+      and line.stations[i].elevation < line.stations[i + 1].elevation
+  }
 }
 
 // There's no forward flow at this point, and no climb.
