@@ -9,6 +9,7 @@ pub fn Rect.right(self) -> Int { @left + @width }
 pub fn Rect.bottom(self) -> Int { @top + @height }
 
 pub type Canvas { pub readonly width: Side, pub readonly height: Side, pixels: List<Rgb> }
+  claim @pixels.size == @width * @height
 
 pub fn Canvas.new(width: Side, height: Side, color: Rgb) -> Canvas {
   Canvas { width, height, pixels: List.filled(width * height, color) }
@@ -16,14 +17,28 @@ pub fn Canvas.new(width: Side, height: Side, color: Rgb) -> Canvas {
 
 pub fn Canvas.has(self, x: Int, y: Int) -> Bool { 0 <= x < @width and 0 <= y < @height }
 
+// What `at` gives, for claims. It's none outside the picture.
+pub spec fn Canvas.pixel(self, x: Int, y: Int) -> Rgb? {
+  opaque
+  if 0 <= x < @width and 0 <= y < @height { @pixels.get(y * @width + x) } else { none }
+}
+
 pub fn Canvas.at(self, x: Int, y: Int) -> Rgb {
   require @has(x, y)
+  claim identical(@pixel(x, y), some(result))
 
   @pixels[y * @width + x]
 }
 
 pub fn Canvas.set(edit self, x: Int, y: Int, color: Rgb) {
   require @has(x, y)
+  claim @width == old @width and @height == old @height
+  claim identical(@pixel(x, y), some(color))
+  claim every column in 0..@width {
+    every row in 0..@height {
+      column == x and row == y or identical(@pixel(column, row), (old self).pixel(column, row))
+    }
+  }
 
   @pixels[y * @width + x] = color
 }

@@ -3,7 +3,7 @@ import shading { Rgb, srgb }
 import ./axis { Axis }
 import ./canvas { Canvas }
 import ./layout { Layout, Scale }
-import ./simulation { Grid }
+import ./simulation { Grid, Sample }
 
 pub type Holdup = F32 where 0 <= it <= 1
 
@@ -33,28 +33,120 @@ pub fn color_of(holdup: Holdup) -> Rgb {
 }
 
 pub fn paint(edit canvas: Canvas, layout: Layout, grid: Grid) {
+  require canvas.width == layout.width and canvas.height == layout.height
+  claim canvas.width == layout.width and canvas.height == layout.height
+  claim every sample in grid.samples {
+    if is_on_plot(sample, layout) { is_shown(sample, canvas, layout) }
+  }
+
   plot = layout.plot()
   column_sources = sources(grid.distances, layout.across)
   for y, rows in sources(grid.times, layout.down) {
-    holdups = List.filled_by(grid.distances.size(), column => {
-      rows.read(row => F32(grid.at(row, column).holdup))
-    })
+    invariant canvas.width == layout.width and canvas.height == layout.height
+    invariant every sample in grid.samples {
+      if is_on_plot(sample, layout) and layout.down.pixel_of(sample.time) < plot.top + y {
+        is_shown(sample, canvas, layout)
+      }
+    }
 
-    for x, columns in column_sources {
-      canvas.set(
-        plot.left + x,
-        plot.top + y,
-        color_of(held(columns.read(column => holdups[column]))),
-      )
+    holdups = pixel_row(grid, rows, column_sources)
+    spec before = canvas
+    paint_row(edit canvas, plot.left, plot.top + y, holdups)
+    prove every sample in grid.samples {
+      if is_on_plot(sample, layout) and layout.down.pixel_of(sample.time) < plot.top + y {
+        is_shown(sample, canvas, layout)
+      }
+    } by {
+      spec (across, down) =
+        (layout.across.pixel_of(sample.distance), layout.down.pixel_of(sample.time))
+      prove is_shown(sample, before, layout)
+      prove canvas.has(across, down)
+      prove identical(canvas.pixel(across, down), before.pixel(across, down))
+    }
+
+    prove every i, sample in grid.samples {
+      if is_on_plot(sample, layout) and layout.down.pixel_of(sample.time) == plot.top + y {
+        is_shown(sample, canvas, layout)
+      }
+    } by {
+      spec (row, column) = (i / grid.distances.samples.size, i % grid.distances.samples.size)
+      spec x = layout.across.pixel_of(sample.distance) - plot.left
+      prove rows.has(row)
+      prove column_sources[x].has(column)
+      prove identical(grid.at(row, column), sample)
+      color_is_as_wet(holdups[x], sample)
     }
   }
+}
+
+spec fn is_on_plot(sample: Sample, layout: Layout) -> Bool {
+  layout.across.span.low <= sample.distance <= layout.across.span.high
+    and layout.down.span.low <= sample.time <= layout.down.span.high
+}
+
+// The sample's pixel has the color of a holdup that's at least the sample's own.
+spec fn is_shown(sample: Sample, canvas: Canvas, layout: Layout) -> Bool {
+  (x, y) = (layout.across.pixel_of(sample.distance), layout.down.pixel_of(sample.time))
+  canvas.pixel(x, y) is some(color) and is_as_wet(color, sample)
+}
+
+spec fn is_as_wet(color: Rgb, sample: Sample) -> Bool {
+  opaque
+  any holdup: Holdup {
+    holdup >= held(F32(sample.holdup)) and identical(color, color_of(holdup))
+  }
+}
+
+proof fn color_is_as_wet(holdup: Holdup, sample: Sample) {
+  require holdup >= held(F32(sample.holdup))
+  claim is_as_wet(color_of(holdup), sample)
+}
+
+fn paint_row(edit canvas: Canvas, left: Int, y: Int, holdups: [Holdup]) {
+  require canvas.has(left, y) and holdups.size <= canvas.width - left
+  claim canvas.width == old canvas.width and canvas.height == old canvas.height
+  claim every x, holdup in holdups { identical(canvas.pixel(left + x, y), some(color_of(holdup))) }
+  claim every column in 0..canvas.width {
+    every row in 0..canvas.height {
+      row == y or identical(canvas.pixel(column, row), (old canvas).pixel(column, row))
+    }
+  }
+
+  for x, holdup in holdups { canvas.set(left + x, y, color_of(holdup)) }
+}
+
+fn pixel_row(grid: Grid, rows: Source, column_sources: [Source]) -> List<Holdup> {
+  claim result.size == column_sources.size
+  claim every x, columns in column_sources {
+    every row in 0..grid.times.samples.size {
+      every column in 0..grid.distances.samples.size {
+        if rows.has(row) and columns.has(column) {
+          result[x] >= held(F32(grid.at(row, column).holdup))
+        }
+      }
+    }
+  }
+
+  holdups = List.filled_by(grid.distances.size(), column => {
+    rows.read(row => F32(grid.at(row, column).holdup))
+  })
+
+  column_sources.map(columns => held(columns.read(column => holdups[column])))
 }
 
 // The samples that one row or column of pixels shows. A pixel that has samples in it shows the
 // wettest, since picking one or averaging would hide a thin slug.
 type Source = wettest(first: Size, last: Size) | between(before: Size, share: F32)
 
+spec fn Source.has(self, i: Int) -> Bool { self is :wettest(first, last) and first <= i <= last }
+
 fn Source.read(self, holdup: fn(Size) -> F32) -> F32 {
+  claim if self is :wettest(first, last) and first <= last {
+    if every i in first..=last { not holdup(i).is_nan() } {
+      every i in first..=last { result >= holdup(i) }
+    }
+  }
+
   match self {
     :between(before, share) => shading.mix(holdup(before), holdup(before + 1), share)
     :wettest(first, last) => {
@@ -66,6 +158,13 @@ fn Source.read(self, holdup: fn(Size) -> F32) -> F32 {
 }
 
 fn sources(axis: Axis, scale: Scale) -> List<Source> {
+  claim result.size == scale.pixels
+  claim every i, sample in axis.samples {
+    if scale.span.low <= sample <= scale.span.high {
+      result[scale.pixel_of(sample) - scale.first_pixel].has(i)
+    }
+  }
+
   var found = List.filled_by(scale.pixels, n => interpolation(axis, scale.value_at(n)))
   for i, sample in axis.samples {
     if sample < scale.span.low or sample > scale.span.high { continue }
