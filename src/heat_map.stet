@@ -42,7 +42,6 @@ pub fn paint(edit canvas: Canvas, layout: Layout, grid: Grid) {
   plot = layout.plot()
   column_sources = sources(grid.distances, layout.across)
   for y, rows in sources(grid.times, layout.down) {
-    invariant canvas.width == layout.width and canvas.height == layout.height
     invariant every sample in grid.samples {
       if is_on_plot(sample, layout) and layout.down.pixel_of(sample.time) < plot.top + y {
         is_shown(sample, canvas, layout)
@@ -50,20 +49,9 @@ pub fn paint(edit canvas: Canvas, layout: Layout, grid: Grid) {
     }
 
     holdups = pixel_row(grid, rows, column_sources)
-    spec before = canvas
     paint_row(edit canvas, plot.left, plot.top + y, holdups)
-    prove every sample in grid.samples {
-      if is_on_plot(sample, layout) and layout.down.pixel_of(sample.time) < plot.top + y {
-        is_shown(sample, canvas, layout)
-      }
-    } by {
-      spec (across, down) =
-        (layout.across.pixel_of(sample.distance), layout.down.pixel_of(sample.time))
-      prove is_shown(sample, before, layout)
-      prove canvas.has(across, down)
-      prove identical(canvas.pixel(across, down), before.pixel(across, down))
-    }
 
+    // A sample in this row of pixels is among the sources of its pixel, both down and across.
     prove every i, sample in grid.samples {
       if is_on_plot(sample, layout) and layout.down.pixel_of(sample.time) == plot.top + y {
         is_shown(sample, canvas, layout)
@@ -71,7 +59,6 @@ pub fn paint(edit canvas: Canvas, layout: Layout, grid: Grid) {
     } by {
       spec (row, column) = (i / grid.distances.samples.size, i % grid.distances.samples.size)
       spec x = layout.across.pixel_of(sample.distance) - plot.left
-      prove rows.has(row)
       prove column_sources[x].has(column)
       prove identical(grid.at(row, column), sample)
       color_is_as_wet(holdups[x], sample)

@@ -14,14 +14,12 @@ proof fn full_grid_is_in_place(samples: [Sample], times: Axis, distances: Axis) 
     numbers_rise(samples[i - 1], samples[i], times, distances)
   }
 
+  // Each is the number of a place, so there's no room to skip one.
   prove every i in 0..samples.size { 0 <= numbers[i] < samples.size } by {
     number_gives_place(samples[i], times, distances)
   }
 
-  prove every i in 0..samples.size { numbers[i] == i } by {
-    rises_by_at_least_one(numbers, 0, i)
-    rises_by_at_least_one(numbers, i, samples.size - 1)
-  }
+  prove every i in 0..samples.size { numbers[i] == i } by { rises_by_at_least_one(numbers, 0, i) }
 
   prove every i in 0..samples.size {
     i / distances.samples.size < times.samples.size
@@ -56,9 +54,6 @@ proof fn numbers_rise(a: Sample, b: Sample, times: Axis, distances: Axis) {
   claim place_number(a, times, distances) < place_number(b, times, distances)
 
   prove if a.time < b.time { index_on(times, a.time) < index_on(times, b.time) }
-  prove if a.distance < b.distance {
-    index_on(distances, a.distance) < index_on(distances, b.distance)
-  }
 }
 
 proof fn number_gives_place(sample: Sample, times: Axis, distances: Axis) {

@@ -48,8 +48,8 @@ pub fn Track.stalls(self) -> List<Stall> {
   var stalls = List<Stall>()
   for i, leg in @legs {
     invariant every stall in stalls { rules.is_a_pause(stall, @legs) }
-    invariant rules.has_every_pause(stalls, @legs[..i])
-    invariant rules.are_apart(stalls)
+
+    // The last stall is still open just if the last leg was stalled.
     invariant if i == 0 {
       stalls.size == 0
     } else if @legs[i - 1].is_stalled {

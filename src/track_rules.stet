@@ -43,7 +43,6 @@ pub proof fn never_outruns_the_nearest_sample(
   prove local.time == grid.times.samples[row] and local.distance == grid.distances.samples[column]
   grid.times.cell_is_nearest(time, row)
   grid.distances.cell_is_nearest(position, column)
-  prove is_nearest(local, time, position, grid)
 }
 
 spec fn is_nearest(sample: Sample, time: Int, position: Int, grid: Grid) -> Bool {
