@@ -1,3 +1,4 @@
+import random
 import ./layout { Span }
 import ./simulation { Sample }
 
@@ -49,4 +50,122 @@ test "a slug that's smaller than a pixel still shows" {
   expect shown(wide, across, at * 1000, 1000) == packed(color_of(1))
   (tall, down) = painted(2000, 2, (row, column) => if row == at and column == 1 { 1 } else { 0 })
   expect shown(tall, down, 1000, at * 1000) == packed(color_of(1))
+}
+
+// A grid with these times and distances, painted for a line that runs along `line`.
+fn painted_on(
+  times: [Int],
+  distances: [Int],
+  line: Span,
+  holdup: fn(Int, Int) -> F64,
+) -> (Canvas, Layout) {
+  var samples = List<Sample>()
+  for row, time in times {
+    for column, distance in distances {
+      samples.push(Sample { time, distance, holdup: holdup(row, column), velocity: 0 })
+    }
+  }
+
+  small = Layout(640, 400, line, Span { low: times[0], high: times[times.size - 1] })
+  var picture = Canvas(640, 400, shading.white)
+  paint(edit picture, small, Grid.new(samples))
+  (picture, small)
+}
+
+test "a slug shows on uneven steps, in a grid that's longer or shorter than the line" {
+  times = [500, 501, 502, 70_000, 70_001, 99_999, 100_000]
+  distances = [10_000, 10_001, 10_002, 40_000, 40_001, 89_999, 90_000]
+  (low, high) = each((10_000, 90_000), (0, 100_000), (10_001, 89_999), (39_000, 200_000))
+  at = each(0..7)
+  (picture, small) = painted_on(times, distances, Span { low, high }, (row, column) => {
+    if row == 6 - at and column == at { 1 } else { 0 }
+  })
+
+  // One that's beyond the line has no pixel, but it counts where the end pixel is interpolated.
+  // That pixel's middle is at 39,183, so it gets 817 / 29,998 of the sample at 10,002.
+  beyond: F32 = if low == 39_000 and at == 2 { 817.0 / 29_998 } else { 0 }
+  expect shown(picture, small, distances[at], times[6 - at])
+    == packed(color_of(if low <= distances[at] <= high { 1 } else { beyond }))
+}
+
+// What pixel n of `pixels` shows, by NOTES.md's rule, given a value at each of these places.
+fn model_value(places: [Int], values: [F64], span: Span, pixels: Int, n: Int) -> F64 {
+  length = span.high - span.low
+  var inside = List<F64>()
+  for i, place in places {
+    along = (place - span.low) * pixels
+    if n * length <= along < (n + 1) * length or (n == pixels - 1 and place == span.high) {
+      inside.push(values[i])
+    }
+  }
+
+  if inside.max() is some(wettest) { return wettest }
+  middle = F64(span.low) + F64(length * (2 * n + 1)) / F64(2 * pixels)
+  if middle <= F64(places[0]) { return values[0] }
+  for i in 1..places.size {
+    (before, after) = (F64(places[i - 1]), F64(places[i]))
+    if middle <= after {
+      return (values[i - 1] * (after - middle) + values[i] * (middle - before)) / (after - before)
+    }
+  }
+
+  values[values.size - 1]
+}
+
+// Steps are from far below a pixel to most of the picture.
+type Step { digit: Digit, power: Power }
+type Digit = Int where 1 <= it <= 9
+type Power = Int where 0 <= it <= 4
+type Steps = List<Step> where 1 <= it.size <= 6
+
+// How far the line runs past the grid's end, in percent of the grid's length.
+type Overhang = Int where -45 <= it <= 45
+
+fn places_of(steps: Steps) -> List<Int> {
+  var places: List<Int> = [1_000_000]
+  for i, step in steps {
+    places.push(places[i] + step.digit * Int(10).pow(step.power))
+  }
+
+  places
+}
+
+// The pixels that have a sample, their neighbors, and some others.
+fn pixels_to_check(places: [Int], scale: Scale) -> List<Int> {
+  var chosen = Set.of([0, scale.pixels / 3, scale.pixels / 2, scale.pixels - 1])
+  for place in places {
+    n = scale.pixel_of(place) - scale.first_pixel
+    chosen.extend([max(n - 1, 0), n, min(n + 1, scale.pixels - 1)])
+  }
+
+  chosen.keys()
+}
+
+test "any grid is painted as a plain model says" (
+  time_steps: Steps,
+  distance_steps: Steps,
+  before: Overhang,
+  after: Overhang,
+  seed: u32,
+) {
+  (times, distances) = (places_of(time_steps), places_of(distance_steps))
+  (first, last) = (distances[0], distances[distances.size - 1])
+  line = Span {
+    low: first - (last - first) * before / 100,
+    high: last + (last - first) * after / 100,
+  }
+
+  var rng = random.new(seed)
+  holdups = distances.map(_ => times.map(_ => rng.float() * 1.4 - 0.2))
+  (picture, small) = painted_on(times, distances, line, (row, column) => holdups[column][row])
+
+  plot = small.plot()
+  for y in pixels_to_check(times, small.down) {
+    row = holdups.map(column => model_value(times, column, small.down.span, plot.height, y))
+    for x in pixels_to_check(distances, small.across) {
+      expected = color_of(F32(model_value(distances, row, line, plot.width, x).clamp(0, 1)))
+      off = picture.at(plot.left + x, plot.top + y) - expected
+      expect off.r.abs() + off.g.abs() + off.b.abs() < 0.0001
+    }
+  }
 }
