@@ -32,8 +32,9 @@
 - A climb that's exactly as steep as the drive allows doesn't stall the pig.
 - Pigs don't affect the holdup or each other, so their paths may cross.
 - A launch before the simulation's first time, or after its last, is refused.
-- The grid has to reach to within one of its steps of each end of the line. Samples beyond the
-  line's ends have no pixel of their own.
+- The grid has to reach to within one of its steps of each end of the line. A sample beyond an
+  end of the line counts as in the end pixel if it's within a pixel of that end, and none is nearer
+  to it. Others beyond the ends have no pixel of their own.
 - A pixel with samples in it shows the wettest of them. Any other is interpolated.
 - Holdup outside 0 to 1 gets a warning. A cell that isn't a finite number is refused.
 - So that the arithmetic stays exact, input is refused beyond 100,000 km, 1,000,000,000 s or

@@ -1,6 +1,6 @@
 // Colors each pixel of the plot by its holdup.
 import shading { Rgb, srgb }
-import ./axis { Axis }
+import ./axis { Axis, Coordinate }
 import ./canvas { Canvas }
 import ./layout { Layout, Scale }
 import ./simulation { Grid, Sample }
@@ -36,14 +36,14 @@ pub fn paint(edit canvas: Canvas, layout: Layout, grid: Grid) {
   require canvas.width == layout.width and canvas.height == layout.height
   claim canvas.width == layout.width and canvas.height == layout.height
   claim every sample in grid.samples {
-    if is_on_plot(sample, layout) { is_shown(sample, canvas, layout) }
+    if is_on_plot(sample, grid, layout) { is_shown(sample, canvas, layout) }
   }
 
   plot = layout.plot()
   column_sources = sources(grid.distances, layout.across)
   for y, rows in sources(grid.times, layout.down) {
     invariant every sample in grid.samples {
-      if is_on_plot(sample, layout) and layout.down.pixel_of(sample.time) < plot.top + y {
+      if is_on_plot(sample, grid, layout) and layout.down.pixel_of(sample.time) < plot.top + y {
         is_shown(sample, canvas, layout)
       }
     }
@@ -53,7 +53,7 @@ pub fn paint(edit canvas: Canvas, layout: Layout, grid: Grid) {
 
     // A sample in this row of pixels is among the sources of its pixel, both down and across.
     prove every i, sample in grid.samples {
-      if is_on_plot(sample, layout) and layout.down.pixel_of(sample.time) == plot.top + y {
+      if is_on_plot(sample, grid, layout) and layout.down.pixel_of(sample.time) == plot.top + y {
         is_shown(sample, canvas, layout)
       }
     } by {
@@ -66,9 +66,18 @@ pub fn paint(edit canvas: Canvas, layout: Layout, grid: Grid) {
   }
 }
 
-spec fn is_on_plot(sample: Sample, layout: Layout) -> Bool {
-  layout.across.span.low <= sample.distance <= layout.across.span.high
-    and layout.down.span.low <= sample.time <= layout.down.span.high
+spec fn is_on_plot(sample: Sample, grid: Grid, layout: Layout) -> Bool {
+  must_show(sample.time, grid.times, layout.down)
+    and must_show(sample.distance, grid.distances, layout.across)
+}
+
+// The sample is in the span, or else it's within a pixel of an end and none is nearer to that end.
+spec fn must_show(sample: Int, axis: Axis, scale: Scale) -> Bool {
+  (low, high) = (scale.span.low, scale.span.high)
+  if low <= sample <= high { return true }
+  end = if sample < low { low } else { high }
+  (sample - end).abs() * scale.pixels <= high - low
+    and every other in axis.samples { (sample - end).abs() <= (other - end).abs() }
 }
 
 // The sample's pixel has the color of a holdup that's at least the sample's own.
@@ -147,19 +156,30 @@ fn Source.read(self, holdup: fn(Size) -> F32) -> F32 {
 fn sources(axis: Axis, scale: Scale) -> List<Source> {
   claim result.size == scale.pixels
   claim every i, sample in axis.samples {
-    if scale.span.low <= sample <= scale.span.high {
-      result[scale.pixel_of(sample) - scale.first_pixel].has(i)
-    }
+    if must_show(sample, axis, scale) { result[scale.pixel_of(sample) - scale.first_pixel].has(i) }
   }
 
   var found = List.filled_by(scale.pixels, n => interpolation(axis, scale.value_at(n)))
   for i, sample in axis.samples {
-    if sample < scale.span.low or sample > scale.span.high { continue }
+    if not has_pixel(sample, axis, scale) { continue }
     edit source = found[scale.pixel_of(sample) - scale.first_pixel]
     source = if source is :wettest(first, _) { :wettest(first, i) } else { :wettest(i, i) }
   }
 
   found
+}
+
+// A sample that's just beyond the span goes in the end pixel if it's the nearest to that end.
+// Otherwise that pixel's other samples would hide a thin slug at the inlet or the outlet.
+fn has_pixel(sample: Coordinate, axis: Axis, scale: Scale) -> Bool {
+  claim result == must_show(sample, axis, scale)
+
+  end = sample.clamp(scale.span.low, scale.span.high)
+  if sample == end { return true }
+  nearest = axis.cell_at(end)
+  proof axis.cell_is_nearest(end, nearest)
+  pixel_length = (scale.span.high - scale.span.low) / scale.pixels
+  (sample - end).abs() <= min(pixel_length, (axis.samples[nearest] - end).abs())
 }
 
 // Beyond the ends of the axis, this gives the sample at that end.

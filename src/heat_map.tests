@@ -88,15 +88,26 @@ test "a slug shows on uneven steps, in a grid that's longer or shorter than the 
     == packed(color_of(if low <= distances[at] <= high { 1 } else { beyond }))
 }
 
+test "a thin slug at the end of the line shows, though its sample is a millimetre beyond it" {
+  distances = List.filled_by(2001, i => i * 1000)
+  at = each(0, 2000)
+  line = Span { low: 1, high: 1_999_999 }
+  (picture, small) =
+    painted_on([0, 1000], distances, line, (_, column) => if column == at { 1 } else { 0 })
+  expect shown(picture, small, distances[at], 500) == packed(color_of(1))
+}
+
 // What pixel n of `pixels` shows, by NOTES.md's rule, given a value at each of these places.
 fn model_value(places: [Int], values: [F64], span: Span, pixels: Int, n: Int) -> F64 {
   length = span.high - span.low
   var inside = List<F64>()
   for i, place in places {
     along = (place - span.low) * pixels
-    if n * length <= along < (n + 1) * length or (n == pixels - 1 and place == span.high) {
-      inside.push(values[i])
-    }
+    is_at_start = n == 0 and -length <= along < 0 and is_nearest(place, places, span.low)
+    is_at_end = n == pixels - 1
+      and (place == span.high
+        or (0 < along - pixels * length <= length and is_nearest(place, places, span.high)))
+    if n * length <= along < (n + 1) * length or is_at_start or is_at_end { inside.push(values[i]) }
   }
 
   if inside.max() is some(wettest) { return wettest }
@@ -112,14 +123,24 @@ fn model_value(places: [Int], values: [F64], span: Span, pixels: Int, n: Int) ->
   values[values.size - 1]
 }
 
+fn is_nearest(place: Int, places: [Int], to: Int) -> Bool {
+  places.all(other => (place - to).abs() <= (other - to).abs())
+}
+
 // Steps are from far below a pixel to most of the picture.
 type Step { digit: Digit, power: Power }
 type Digit = Int where 1 <= it <= 9
 type Power = Int where 0 <= it <= 4
 type Steps = List<Step> where 1 <= it.size <= 6
 
-// How far the line runs past the grid's end, in percent of the grid's length.
-type Overhang = Int where -45 <= it <= 45
+// How far the line runs past the grid's end, in percent of the grid's length or in hundredths of
+// that.
+type Overhang { amount: Amount, is_slight: Bool }
+type Amount = Int where -45 <= it <= 45
+
+fn Overhang.of_grid(self, length: Int) -> Int {
+  length * @amount / if @is_slight { 10_000 } else { 100 }
+}
 
 fn places_of(steps: Steps) -> List<Int> {
   var places: List<Int> = [1_000_000]
@@ -151,8 +172,8 @@ test "any grid is painted as a plain model says" (
   (times, distances) = (places_of(time_steps), places_of(distance_steps))
   (first, last) = (distances[0], distances[distances.size - 1])
   line = Span {
-    low: first - (last - first) * before / 100,
-    high: last + (last - first) * after / 100,
+    low: first - before.of_grid(last - first),
+    high: last + after.of_grid(last - first),
   }
 
   var rng = random.new(seed)
