@@ -35,7 +35,7 @@ pub proof fn Axis.cell_is_nearest(self, value: Int, cell: Int) {
   claim every other in @samples { (@samples[cell] - value).abs() <= (other - value).abs() }
 }
 
-pub fn Axis.cell_at(self, value: Coordinate) -> Size {
+pub fn Axis.cell_at(self, value: Int) -> Size {
   claim @is_in_cell(value, result)
 
   after = @samples.partition_point(sample => sample <= value)
@@ -49,6 +49,8 @@ pub fn Axis.cell_end(self, cell: Size, limit: Coordinate) -> Coordinate {
 }
 
 fn Axis.border_after(self, cell: Size) -> Coordinate {
+  require cell + 1 < @samples.size
+
   (@samples[cell] + @samples[cell + 1]).ceil_div(2)
 }
 

@@ -34,6 +34,7 @@ pub fn color_of(holdup: Holdup) -> Rgb {
 
 pub fn paint(edit canvas: Canvas, layout: Layout, grid: Grid) {
   require canvas.width == layout.width and canvas.height == layout.height
+  claim never panics
   claim canvas.width == layout.width and canvas.height == layout.height
   claim every sample in grid.samples {
     if is_on_plot(sample, grid, layout) { is_shown(sample, canvas, layout) }
@@ -112,6 +113,8 @@ fn paint_row(edit canvas: Canvas, left: Int, y: Int, holdups: [Holdup]) {
 }
 
 fn pixel_row(grid: Grid, rows: Source, column_sources: [Source]) -> List<Holdup> {
+  proved require rows.fits(grid.times)
+  proved require every columns in column_sources { columns.fits(grid.distances) }
   claim result.size == column_sources.size
   claim every x, columns in column_sources {
     every row in 0..grid.times.samples.size {
@@ -136,6 +139,13 @@ type Source = wettest(first: Size, last: Size) | between(before: Size, share: F3
 
 spec fn Source.has(self, i: Int) -> Bool { self is :wettest(first, last) and first <= i <= last }
 
+spec fn Source.fits(self, axis: Axis) -> Bool {
+  match self {
+    :between(before, _) => before + 1 < axis.samples.size
+    :wettest(first, last) => first <= last < axis.samples.size
+  }
+}
+
 fn Source.read(self, holdup: fn(Size) -> F32) -> F32 {
   claim if self is :wettest(first, last) and first <= last {
     if every i in first..=last { not holdup(i).is_nan() } {
@@ -155,6 +165,7 @@ fn Source.read(self, holdup: fn(Size) -> F32) -> F32 {
 
 fn sources(axis: Axis, scale: Scale) -> List<Source> {
   claim result.size == scale.pixels
+  claim every source in result { source.fits(axis) }
   claim every i, sample in axis.samples {
     if must_show(sample, axis, scale) { result[scale.pixel_of(sample) - scale.first_pixel].has(i) }
   }

@@ -78,6 +78,7 @@ pub type Layout {
   claim 0 < @down.first_pixel and @down.first_pixel + @down.pixels < @height
 
 pub fn Layout.new(width: Width, height: Height, distances: Span, times: Span) -> Layout {
+  claim never panics
   claim result.width == width and result.height == height
   claim result.across.span == distances and result.down.span == times
   claim result.across.pixels > width / 2 and result.down.pixels > height / 3

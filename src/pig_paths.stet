@@ -70,6 +70,7 @@ fn draw_badge(edit canvas: Canvas, number: Int, near: Vec2) {
 }
 
 fn place(layout: Layout, point: Point) -> Vec2 {
+  claim never panics
   claim 0 <= result.x < F32(layout.width) and 0 <= result.y < F32(layout.height)
   claim layout.across.is_position_of(point.position, result.x)
   claim layout.down.is_position_of(point.time, result.y)

@@ -41,6 +41,7 @@ pub data Stall { from: Point, to: Point }
 
 // A stall that lasts for several rows of the grid counts as one.
 pub fn Track.stalls(self) -> List<Stall> {
+  claim never panics
   claim every stall in result { rules.is_a_pause(stall, @legs) }
   claim rules.has_every_pause(result, @legs)
   claim rules.are_apart(result)
@@ -72,6 +73,7 @@ pub fn Track.stalls(self) -> List<Stall> {
 pub fn follow(pig: Pig, line: Profile, grid: Grid) -> Track {
   require grid.times.first() <= pig.launch <= grid.times.last()
   claim terminates
+  claim never panics
   claim result.pig == pig and result.start.time == pig.launch
   claim result.start.position == rules.inlet(line) and result.start.carry == 0
   claim every leg in result.legs { rules.is_lawful(leg, pig, line, grid) }
@@ -104,6 +106,8 @@ pub fn follow(pig: Pig, line: Profile, grid: Grid) -> Track {
 }
 
 fn place_of(line: Profile, grid: Grid, point: Point) -> Place {
+  require line.start() <= point.position < line.end()
+
   Place {
     segment: line.segment_at(point.position),
     row: grid.times.cell_at(point.time),
