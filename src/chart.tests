@@ -1,5 +1,7 @@
 import shading { Rgb }
 import ./pig { Pig }
+import ./simulation { Sample }
+import ./track { Stall }
 
 // A kilometre of level pipe and one that climbs at 10%, for an hour. The holdup is a half. The flow
 // is 1 m/s for the first half hour, and `later_flow` after that.
@@ -84,4 +86,75 @@ test "any pig can be drawn, in a picture of any shape" (
 ) {
   picture = chart_of(later_flow, [Pig { launch, slip, drive }], 640 + wider, 400 + taller)
   expect picture.width == 640 + wider and picture.height == 400 + taller
+}
+
+test "no frame, label or legend hides any holdup" {
+  (width, height) = each((640, 400), (901, 400), (640, 703))
+  picture = chart_of(2, [], width, height)
+  plot = Layout(width, height, small.across.span, small.down.span).plot()
+  half = heat_map.color_of(0.5)
+  var hidden = 0
+  for y in plot.top..plot.bottom() {
+    for x in plot.left..plot.right() {
+      if picture.at(x, y) != half { hidden += 1 }
+    }
+  }
+
+  expect hidden == 0
+}
+
+// Follows two pigs over two climbs, in a flow that changes every ten minutes.
+fn two_pigs(flows: [Flow; 7], second_launch: Launch) -> (Canvas, List<Track>) {
+  line = profile.parse("distance_m,elevation_m\n0,0\n300,0\n900,60\n1200,60\n2000,300\n")
+  var samples = List<Sample>()
+  for row, flow in flows {
+    for distance in [0, 2_000_000] {
+      samples.push(Sample { time: row * 600_000_000, distance, holdup: 0.5, velocity: flow * 1000 })
+    }
+  }
+
+  grid = Grid.new(samples)
+  tracks = [Pig { launch: 0 }, Pig { launch: second_launch, slip: 4000 }].map(
+    pig => track.follow(pig, line, grid)
+  )
+  (draw(line, grid, tracks, 640, 400), tracks)
+}
+
+// Whether a pixel's middle is within `reach` pixels of a stall, both across and down.
+fn is_near(stall: Stall, x: Int, y: Int, reach: F64) -> Bool {
+  across = 90 + F64(stall.from.position) * 440 / 2e6
+  (top, bottom) = (141 + F64(stall.from.time) * 199 / 3.6e9, 141 + F64(stall.to.time) * 199 / 3.6e9)
+  (F64(x) + 0.5 - across).abs() <= reach and top - reach <= F64(y) + 0.5 <= bottom + reach
+}
+
+test "the plot is red where a pig stalls, and nowhere else" (
+  flows: [Flow; 7],
+  second_launch: Launch,
+) {
+  (picture, tracks) = two_pigs(flows, second_launch)
+  stalls = tracks.flat_map(followed => followed.stalls())
+  (plot, red) = (small.plot(), pig_paths.stalled.color)
+  var strays = 0
+  for y in plot.top..plot.bottom() {
+    for x in plot.left..plot.right() {
+      off = picture.at(x, y) - red
+      is_red = off.r.abs() + off.g.abs() + off.b.abs() < 0.001
+      if is_red and not stalls.any(stall => is_near(stall, x, y, 3)) { strays += 1 }
+    }
+  }
+
+  expect strays == 0
+
+  // The dark outline of a stall that's drawn later may cross this one, and so may a cross.
+  crosses = tracks
+    .filter(followed => followed.ending == :no_flow)
+    .map(followed => Stall { from: followed.end, to: followed.end })
+  for i, stall in stalls {
+    for time in [stall.from.time, (stall.from.time + stall.to.time) / 2, stall.to.time] {
+      (x, y) = (90 + stall.from.position * 440 / 2_000_000, 141 + time * 199 / 3_600_000_000)
+      if stalls[i + 1..].any(later => is_near(later, x, y, 5)) { continue }
+      if crosses.any(cross => is_near(cross, x, y, 10)) { continue }
+      expect packed(picture.at(x, y)) == packed(red)
+    }
+  }
 }

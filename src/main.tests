@@ -41,6 +41,36 @@ test "the chart is saved at the size that's asked for" with scenarios {
   })
 }
 
+// The red, green and blue at a point of the plot, which is 440 by 199 pixels at (90, 141).
+fn plotted(ppm: [u8], across: F64, down: F64) -> Int {
+  (x, y) = (90 + (across * 440).to_int_clamped(0, 439), 141 + (down * 199).to_int_clamped(0, 198))
+  at = "P6\n640 400\n255\n".size + (y * 640 + x) * 3
+  Int(ppm[at]) * 0x10000 + Int(ppm[at + 1]) * 0x100 + ppm[at + 2]
+}
+
+test "the saved chart spans the line and the simulation, wherever they start" with scenarios {
+  with_tool(() => {
+    // The grid runs a kilometre past each end of the line, and has one slug that's 2 m long.
+    write_file("line.csv", "distance_m,elevation_m\n5000,0\n6000,0\n7000,100\n")
+    var rows = "time_s,distance_m,holdup,velocity_m_s\n"
+    for (time, flow) in [(7200, 1), (8999, 1), (9001, 2), (10_800, 2)] {
+      for distance in [4000, 5200, 5201, 5202, 8000] {
+        rows += "{time},{distance},{if time == 10_800 and distance == 5201 { 1 } else { 0 }},{flow}\n"
+      }
+    }
+
+    write_file("x", rows)
+    expect run_command("line.csv x {small} --pig 2h,slip=0").stderr
+      .contains("stalls at 6000 m from 2:16:40 to 2:30:00\n  arrives at 2:38:20\n")
+    ppm = saved_chart()
+    (dry, full, moving, stalled) = (0xfbf8e6, 0x0b1747, 0xffa600, 0xe4173e)
+    expect [0.098, 0.1005, 0.103].map(across => plotted(ppm, across, 1)) == [dry, full, dry]
+    expect plotted(ppm, 0, 0) == moving and plotted(ppm, 1, 2300.0 / 3600) == moving
+    expect [900, 1000, 1400, 1800, 1950].map(seconds => plotted(ppm, 0.5, F64(seconds) / 3600))
+      == [dry, stalled, stalled, stalled, dry]
+  })
+}
+
 test "each pig's run is reported" with scenarios {
   with_tool(() => {
     pigs = "--pig 0,slip=20 -p 100s,slip=0,drive=10 --pig 59m"
