@@ -1,4 +1,5 @@
 import shading { Rgb }
+import ./lettering
 import ./pig { Pig }
 import ./simulation { Sample }
 import ./track { Stall }
@@ -157,4 +158,86 @@ test "the plot is red where a pig stalls, and nowhere else" (
       expect packed(picture.at(x, y)) == packed(red)
     }
   }
+}
+
+// Whether the picture has this text at this point. It compares the pixels that the pen fully
+// covers.
+fn has_text(
+  picture: Canvas,
+  text: Str,
+  x: Int,
+  y: Int,
+  anchor: lettering.Anchor,
+  ink: u32 = 0x1c2430,
+) -> Bool {
+  var alone = Canvas(picture.width, picture.height, shading.white)
+  color = shading.srgb(ink)
+  lettering.write(edit alone, text, x, y, anchor, color)
+  var inked = 0
+  for row in y - 8..y + 10 {
+    for column in 0..picture.width {
+      if packed(alone.at(column, row)) != packed(color) { continue }
+      if packed(picture.at(column, row)) != packed(color) { return false }
+      inked += 1
+    }
+  }
+
+  inked > 0
+}
+
+// From 10 km to 18 km, and from 2 h to 8 h, in a flow of 1 m/s. Only its second quarter is steep.
+fn long_chart(pigs: [Pig]) -> Canvas {
+  line = profile.parse("distance_m,elevation_m\n10000,-40\n12000,-40\n14000,160\n18000,160\n")
+  rows = "7200,10000,0,1\n7200,18000,0,1\n28800,10000,0,1\n28800,18000,0,1"
+  grid = simulation.parse("time_s,distance_m,holdup,velocity_m_s\n{rows}", line)
+  draw(line, grid, pigs.map(pig => track.follow(pig, line, grid)), 640, 400)
+}
+
+test "the axes name their units, and each number is beside its value" {
+  (short, long) = (chart_of(2, []), long_chart([]))
+  expect has_text(short, "distance (m)", 310, 380, :middle)
+  expect has_text(short, "500", 200, 356, :middle)
+  expect has_text(short, "time (min)", 78, 121, :right) and has_text(short, "20", 76, 207, :right)
+  expect has_text(long, "distance (km)", 310, 380, :middle)
+  expect has_text(long, "12", 200, 356, :middle)
+  expect has_text(long, "time (h)", 78, 121, :right) and has_text(long, "4", 76, 207, :right)
+
+  // The strip's 57 rows, from row 44, run from 185 m down to -65 m.
+  expect has_text(long, "100", 76, 63, :right) and has_text(long, "0", 76, 86, :right)
+}
+
+test "the color bar's numbers are beside their colors" {
+  picture = chart_of(2, [])
+  (text, y, holdup) = each(("0", 339, F32(0)), ("0.4", 260, F32(79) / 198), ("1", 141, F32(1)))
+  expect has_text(picture, text, 586, y, :left)
+  expect picture.at(565, y) == heat_map.color_of(holdup)
+}
+
+test "every pig has a path, and the number that it has in the report" {
+  hour = 3_600_000_000
+  picture = long_chart([
+    Pig { launch: 2 * hour, slip: 0, drive: 1000 },
+    Pig { launch: 5 * hour, slip: 0, drive: 1000 },
+  ])
+
+  // Each takes 8000 s, or 73.7 rows. Their numbers are a third and two thirds of the way along.
+  expect packed(picture.at(90 + 396, 141 + 66)) == packed(pig_paths.moving.color)
+  expect packed(picture.at(90 + 396, 240 + 66)) == packed(pig_paths.moving.color)
+  expect has_text(picture, "1", 242, 166, :middle, 0x20140a)
+  expect has_text(picture, "2", 377, 288, :middle, 0x20140a)
+}
+
+test "only the climb that stalls a pig is red, and the legend has the paths' colors" {
+  picture = long_chart([Pig { launch: 7_200_000_000 }])
+  red = pig_paths.stalled.color
+
+  // `strip_rows` goes by a line of 2000 m, so the climb is from 500 to 1000.
+  expect [480, 520, 980, 1020].map(at => strip_rows(picture, at, red).is_empty())
+    == [true, false, false, true]
+  expect has_text(picture, "stalled", 530, 121, :right)
+  stalled_end = 530 - lettering.width_of("stalled") - 10
+  expect packed(picture.at(stalled_end - 14, 121)) == packed(red)
+  expect has_text(picture, "pig moving", stalled_end - 50, 121, :right)
+  moving_end = stalled_end - 50 - lettering.width_of("pig moving") - 10
+  expect packed(picture.at(moving_end - 14, 121)) == packed(pig_paths.moving.color)
 }
