@@ -41,6 +41,8 @@ fn check_destination(options: Options) {
 }
 
 fn run(options: Options) {
+  claim before io.save_or_print(_, _) { check_destination returned _ }
+
   line = load(options.profile, profile.parse)
   grid = load(options.simulation, text => simulation.parse(text, line))
   tracks = options.pigs.map(pig => track.follow(launch.parse(pig, grid.times), line, grid))

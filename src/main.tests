@@ -37,7 +37,10 @@ test "the chart is saved at the size that's asked for" with scenarios {
     expect run_command("line.csv flow.csv {small}") == CommandResult {}
     header = "P6\n640 400\n255\n"
     expect saved_chart().starts_with(header) and saved_chart().size == header.size + 640 * 400 * 3
-    expect run_command("line.csv flow.csv --width 639").stderr.contains("from 640 to 10000")
+    expect run_command("line.csv flow.csv --width {each(639, 10_001)}").stderr
+      .contains("from 640 to 10000")
+    expect run_command("line.csv flow.csv --height {each(399, 10_001)}").stderr
+      .contains("from 400 to 10000")
   })
 }
 
@@ -109,6 +112,14 @@ test "each stall is reported once, even one that outlasts the simulation" with s
   })
 }
 
+test "a pig's place is reported as the profile measures it, and not from the inlet" with scenarios {
+  with_tool(() => {
+    write_file("x", "distance_m,elevation_m\n500,0\n2000,0\n")
+    expect run_command("x flow.csv {small} --pig 59m,slip=0").stderr
+      .ends_with("  is still in the line, at 620 m, when the simulation ends at 1:00:00\n")
+  })
+}
+
 test "a pig that loses its flow on the level is reported" with scenarios {
   with_tool(() => {
     write_file("x", flow_csv.replace("0,1000,0,1", "0,1000,0,-0.1"))
@@ -127,7 +138,7 @@ test "a launch outside the simulation is refused, and nothing is saved" with sce
 
 test "holdup that's out of range gets a warning" with scenarios {
   with_tool(() => {
-    write_file("x", flow_csv.replace("3600,1000,1,", "3600,1000,85,"))
+    write_file("x", flow_csv.replace("3600,1000,1,", "3600,1000,{each("85", "-0.01")},"))
     expect run_command("line.csv x {small}")
       == CommandResult { stderr: "holdup: warning: holdup is outside 0 to 1 in 1 of 6 rows\n" }
   })

@@ -73,6 +73,8 @@ test "a grid has to cover the line, though it may sample the middle of each sect
   expect refusal("0,25,0,1\n0,75,0,1\n9,25,0,1\n9,75,0,1") == "accepted"
   expect refusal("0,0,0,1\n0,0.1,0,1\n9,0,0,1\n9,0.1,0,1")
     == "the grid covers 0 m to 0.1 m, but the line runs from 0 m to 100 m"
+  expect refusal("0,60,0,1\n0,100,0,1\n9,60,0,1\n9,100,0,1")
+    == "the grid covers 60 m to 100 m, but the line runs from 0 m to 100 m"
 }
 
 test "a cell that isn't a usable number is refused" {

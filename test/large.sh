@@ -16,3 +16,14 @@ awk 'BEGIN {
 [ "$(grep -c 'arrives at' report)" -eq 9 ]
 [ "$(grep -c 'stalls at' report)" -eq 0 ]
 [ "$(wc -c < chart.ppm)" -eq $((17 + 4000 * 3000 * 3)) ]
+
+# The widest and the tallest picture. One sample in the million is full, and it shows in both.
+awk -F, -v OFS=, 'NR > 1 { $3 = NR == 500777 } 1' flow.csv > slug.csv
+for size in '10000 400' '640 10000'; do
+  set -- $size
+  "$PROGRAM" line.csv slug.csv --width "$1" --height "$2" -o chart.ppm
+  # Count the full pixels in the plot's columns, which leaves out the color bar.
+  full=$(tail -c $(($1 * $2 * 3)) chart.ppm | od -An -v -tx1 -w3 |
+    awk -v width="$1" '/0b 17 47/ && (NR - 1) % width < width - 110 { n++ } END { print n + 0 }')
+  [ "$full" -eq 1 ]
+done

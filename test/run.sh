@@ -12,3 +12,15 @@ sh "$example/simulate.sh" > flow.csv
 # Standard output gets the same picture, and nothing else.
 "$PROGRAM" "$example/profile.csv" flow.csv > printed.ppm
 cmp saved.ppm printed.ppm
+
+# An input isn't replaced through another name for it.
+cp flow.csv kept.csv
+ln -s flow.csv soft.ppm
+ln flow.csv hard.ppm
+for alias in soft.ppm hard.ppm; do
+  status=0
+  "$PROGRAM" "$example/profile.csv" flow.csv -o $alias 2> refusal || status=$?
+  [ $status -eq 2 ]
+  grep -q 'is an input' refusal
+  cmp flow.csv kept.csv
+done
