@@ -35,6 +35,11 @@ test "a cross marks where a pig loses its flow" {
   expect shown(picture, 500, 2500) == packed(heat_map.color_of(0.5))
 }
 
+test "a pig that's launched as the simulation ends is a dot, with no cross" {
+  picture = chart_of(2, [Pig { launch: 3_600_000_000 }])
+  expect shown(picture, 0, 3600) == packed(pig_paths.moving.color)
+}
+
 test "the ticks line up with the plot" {
   picture = chart_of(2, [])
   plot = small.plot()
