@@ -35,7 +35,8 @@
 - The grid has to reach to within one of its steps of each end of the line. A sample beyond an
   end of the line counts as in the end pixel if it's within a pixel of that end, and none is nearer
   to it. Others beyond the ends have no pixel of their own.
-- A pixel with samples in it shows the wettest of them. Any other is interpolated.
+- A pixel with samples in it shows the wettest of them. Any other is interpolated. That's done
+  for time first, and then for distance.
 - Holdup outside 0 to 1 gets a warning. A cell that isn't a finite number is refused.
 - So that the arithmetic stays exact, input is refused beyond 100,000 km, 1,000,000,000 s or
   1,000 m/s, or with a negative distance or time. Drive goes up to 10,000%.

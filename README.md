@@ -46,20 +46,43 @@ simulation's clock, in seconds or as in `1h30m`. Slip and drive are both 5 unles
 
 ## What's proved, and what's tested
 
+The proofs begin once the files have been read into numbers, and end before any line is drawn or any
+text is written.
+
+Proved of the input:
+- A profile is accepted just if it has two points or more at rising distances, and it keeps them all.
+- A grid that's accepted has exactly the samples that it was given, each at the row and column of
+  its own time and distance. That every full grid is accepted is only tested.
+
 Proved, for every track that's worked out from a profile and a grid:
 - A pig starts at the inlet at its launch time, never jumps or moves backwards, and never passes the
   end of the line.
-- It's never faster than the flow where it is, with reverse flow counted as none. It moves at that
-  flow less its slip, rounded as NOTES.md says.
+- It's never faster than the flow of the sample that's nearest in time and distance, with reverse
+  flow counted as none. It moves at that flow less its slip, rounded as NOTES.md says.
 - It stands still exactly where a climb is too steep for its drive, and so never off a climb.
 - Its track ends only at the outlet, at the end of the simulation, or where there's neither forward
-  flow nor a climb.
+  flow nor a climb. Working it out always finishes, and never panics.
+- The stalls that the report and the chart are given are exactly its pauses, in order. Each is on a
+  climb, and none is missed or split in two. Printing and drawing them is only tested.
 
 Proved of the picture:
-- Every distance and time maps to a pixel inside it.
-- Holdup below 0 is held at 0 and above 1 at 1, and any other is left alone. That only a held value
-  is colored is checked by its type, at run time where need be.
+- Every distance and time maps to a pixel inside it. The plot's spans are spread evenly over its
+  pixels, and in order. That those spans are the line's and the simulation's is only tested.
+- A point of a pig's path or of a stall is placed inside the picture, and within a fiftieth of a
+  pixel of its distance and time. Choosing the points and joining them is only tested.
+- On any grid, each sample that's on the plot has a pixel whose holdup is at least its own, up to
+  full. So a slug that's smaller than a pixel isn't lost, though a pig's path may be drawn over it.
+  That a pixel is no wetter than it should be, and that wetter looks darker, are only tested.
+- Holdup below 0 is held at 0 and above 1 at 1, and any other is left alone. Painting the plot only
+  colors a holdup from 0 to 1, and never panics.
 
-Only tested: reading the files and `--pig`, putting each sample in its place on the grid, that a
-value maps to the right pixel, that a slug smaller than a pixel still shows, all of the drawing, and
-the report. Nothing here has been compared with a real pig run.
+Also proved: the chart is only written after its destination has passed a check. That the check
+refuses an input or a terminal is only tested.
+
+Checked at run time: that the frames, ticks and color bar stay inside the picture, and that the bar
+only colors a holdup from 0 to 1. Lines and lettering are cut off at the picture's edge.
+
+Only tested: reading the files and `--pig`, that the grid covers the line, the labels, the legend,
+the elevation strip, the PPM's bytes and the report's wording. Tracks are also compared with a
+stepped model, and the plot's pixels with a plain one, on uneven grids that are longer and shorter
+than the line. Nothing here has been compared with a real pig run.
