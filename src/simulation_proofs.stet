@@ -15,9 +15,7 @@ proof fn full_grid_is_in_place(samples: [Sample], times: Axis, distances: Axis) 
   }
 
   // Each is the number of a place, so there's no room to skip one.
-  prove every i in 0..samples.size { 0 <= numbers[i] < samples.size } by {
-    number_gives_place(samples[i], times, distances)
-  }
+  prove every i in 0..samples.size { 0 <= numbers[i] < samples.size }
 
   prove every i in 0..samples.size { numbers[i] == i } by { rises_by_at_least_one(numbers, 0, i) }
 
