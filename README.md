@@ -50,7 +50,7 @@ The proofs begin once the files have been read into numbers, and end before any 
 text is written.
 
 Proved of the input:
-- A profile is accepted just if it has two points or more at rising distances, and it keeps them all.
+- A profile is accepted just if it has two points or more at rising distances, and it keeps them.
 - A grid that's accepted has exactly the samples that it was given, each at the row and column of
   its own time and distance. That every full grid is accepted is only tested.
 

@@ -42,6 +42,7 @@ fn check_destination(options: Options) {
 
 fn run(options: Options) {
   claim before io.save_or_print(_, _) { check_destination returned _ }
+  claim never uses files except [io.read_text, io.is_same_file, io.save_or_print]
 
   line = load(options.profile, profile.parse)
   grid = load(options.simulation, text => simulation.parse(text, line))

@@ -58,7 +58,8 @@ test "the saved chart spans the line and the simulation, wherever they start" wi
     var rows = "time_s,distance_m,holdup,velocity_m_s\n"
     for (time, flow) in [(7200, 1), (8999, 1), (9001, 2), (10_800, 2)] {
       for distance in [4000, 5200, 5201, 5202, 8000] {
-        rows += "{time},{distance},{if time == 10_800 and distance == 5201 { 1 } else { 0 }},{flow}\n"
+        holdup = if time == 10_800 and distance == 5201 { 1 } else { 0 }
+        rows += "{time},{distance},{holdup},{flow}\n"
       }
     }
 
