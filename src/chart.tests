@@ -246,3 +246,50 @@ test "only the climb that stalls a pig is red, and the legend has the paths' col
   moving_end = stalled_end - 50 - lettering.width_of("pig moving") - 10
   expect packed(picture.at(moving_end - 14, 121)) == packed(pig_paths.moving.color)
 }
+
+// The middle of this number in a small chart, or none if it isn't there or anything is over it.
+fn find_number(picture: Canvas, number: Int) -> (Int, Int)? {
+  var alone = Canvas(41, 13, pig_paths.moving.color)
+  lettering.write(edit alone, "{number}", 20, 6, :middle, shading.srgb(0x20140a))
+  reach = lettering.width_of("{number}") / 2 + 1
+  for y in 6..picture.height - 6 {
+    for x in reach..picture.width - reach {
+      if has_copy(picture, x, y, alone, reach) { return (x, y) }
+    }
+  }
+
+  none
+}
+
+fn has_copy(picture: Canvas, x: Int, y: Int, alone: Canvas, reach: Int) -> Bool {
+  for down in -6..=6 {
+    for across in -reach..=reach {
+      if not is_color(picture.at(x + across, y + down), alone.at(20 + across, 6 + down)) {
+        return false
+      }
+    }
+  }
+
+  true
+}
+
+fn is_color(pixel: Rgb, color: Rgb) -> Bool {
+  off = pixel - color
+  off.r.abs() + off.g.abs() + off.b.abs() < 0.001
+}
+
+test "a pig's number isn't hidden by another pig's stall" {
+  // The second passes the foot of the climb, halfway along, while the first is stalled there.
+  pigs = [
+    Pig { launch: 0 },
+    Pig { launch: 600_000_000, drive: 1000 },
+    Pig { launch: 1_200_000_000 },
+  ]
+  picture = chart_of(1, pigs)
+  expect [1, 2, 3].filter(number => find_number(picture, number) is none) == []
+}
+
+test "pigs that never leave the inlet each have a number" {
+  picture = chart_of(0, List.filled(3, Pig { launch: 2_000_000_000 }))
+  expect [1, 2, 3].filter(number => find_number(picture, number) is none) == []
+}
