@@ -109,8 +109,8 @@ test "no frame, label or legend hides any holdup" {
   expect hidden == 0
 }
 
-// Follows two pigs over two climbs, in a flow that changes every ten minutes.
-fn two_pigs(flows: [Flow; 7], second_launch: Launch) -> (Canvas, List<Track>) {
+// Follows pigs over two climbs, in a flow that changes every ten minutes.
+fn over_two_climbs(flows: [Flow; 7], pigs: [Pig]) -> (Canvas, List<Track>) {
   line = profile.parse("distance_m,elevation_m\n0,0\n300,0\n900,60\n1200,60\n2000,300\n")
   var samples = List<Sample>()
   for row, flow in flows {
@@ -120,9 +120,7 @@ fn two_pigs(flows: [Flow; 7], second_launch: Launch) -> (Canvas, List<Track>) {
   }
 
   grid = Grid.new(samples)
-  tracks = [Pig { launch: 0 }, Pig { launch: second_launch, slip: 4000 }].map(
-    pig => track.follow(pig, line, grid)
-  )
+  tracks = pigs.map(pig => track.follow(pig, line, grid))
   (draw(line, grid, tracks, 640, 400), tracks)
 }
 
@@ -137,7 +135,8 @@ test "the plot is red where a pig stalls, and nowhere else" (
   flows: [Flow; 7],
   second_launch: Launch,
 ) {
-  (picture, tracks) = two_pigs(flows, second_launch)
+  (picture, tracks) =
+    over_two_climbs(flows, [Pig { launch: 0 }, Pig { launch: second_launch, slip: 4000 }])
   stalls = tracks.flat_map(followed => followed.stalls())
   (plot, red) = (small.plot(), pig_paths.stalled.color)
   var strays = 0
@@ -292,4 +291,22 @@ test "a pig's number isn't hidden by another pig's stall" {
 test "pigs that never leave the inlet each have a number" {
   picture = chart_of(0, List.filled(3, Pig { launch: 2_000_000_000 }))
   expect [1, 2, 3].filter(number => find_number(picture, number) is none) == []
+}
+
+// These are drawn from few values, so that pigs often share a path or a stall.
+type Entrant { minute: Minute, is_slow: Bool, is_strong: Bool }
+type Minute = Int where 0 <= it <= 60
+type Fleet = List<Entrant> where 1 <= it.size <= 12
+
+fn Entrant.pig(self) -> Pig {
+  Pig {
+    launch: @minute * 60_000_000,
+    slip: if @is_slow { 4000 } else { 500 },
+    drive: if @is_strong { 4000 } else { 500 },
+  }
+}
+
+test "every pig's number can be read" (flows: [Flow; 7], fleet: Fleet) {
+  (picture, _) = over_two_climbs(flows, fleet.map(entrant => entrant.pig()))
+  for number in 1..=fleet.size { expect find_number(picture, number) is not none }
 }
