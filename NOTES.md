@@ -31,6 +31,8 @@
   the segment ahead gives the slope.
 - A climb that's exactly as steep as the drive allows doesn't stall the pig.
 - Pigs don't affect the holdup or each other, so their paths may cross.
+- A pig's number is on its path, clear of every stall, cross and other number. If the path has no
+  room, the number is beside it. It's only covered if there's no room right across the plot.
 - A launch before the simulation's first time, or after its last, is refused.
 - The grid has to reach to within one of its steps of each end of the line. A sample beyond an
   end of the line counts as in the end pixel if it's within a pixel of that end, and none is nearer

@@ -4,6 +4,7 @@ import ./canvas { Canvas }
 import ./layout { Layout }
 import ./lettering
 import ./pen { Pen }
+import ./room { Reach, Room }
 import ./track { Leg, Point, Track }
 
 // These are warm, where the holdup's colors are cool.
@@ -11,7 +12,12 @@ pub const moving = Pen { color: srgb(0xffa600), width: 3 }
 pub const stalled = Pen { color: srgb(0xe4173e), width: 6 }
 const outline = srgb(0x20140a)
 
-// How far the middle of a pig's number stays from a stall, in pixels.
+// How far these marks extend, with their outlines.
+const stall_reach = Reach { across: 5, down: 5 }
+const cross_reach = Reach { across: 9, down: 9 }
+const badge_radius = 11
+
+// How far the middle of a pig's number is meant to be from its own stalls, in pixels.
 const badge_clearance: F32 = 18
 
 pub fn draw(edit canvas: Canvas, layout: Layout, tracks: [Track]) {
@@ -19,11 +25,7 @@ pub fn draw(edit canvas: Canvas, layout: Layout, tracks: [Track]) {
     draw_outlined(edit canvas, moving, path(layout, track.start, track.legs))
   }
 
-  for i, track in tracks {
-    // Each pig's number is further along than the last's, so that those on one path don't collide.
-    share = F32(i + 1) / F32(tracks.size + 1)
-    draw_badge(edit canvas, i + 1, badge_place(layout, track, share))
-  }
+  draw_badges(edit canvas, layout, tracks)
 
   // These go last, since pigs tend to stall in the same places, where one's path could hide
   // another's stall.
@@ -38,6 +40,30 @@ pub fn draw(edit canvas: Canvas, layout: Layout, tracks: [Track]) {
 
 fn path(layout: Layout, start: Point, legs: [Leg]) -> List<Vec2> {
   [place(layout, start)] + legs.map(leg => place(layout, leg.to))
+}
+
+// Numbers each pig, clear of every stall, cross and other number unless the plot has no room left.
+fn draw_badges(edit canvas: Canvas, layout: Layout, tracks: [Track]) {
+  var free = Room(layout.plot())
+  for track in tracks {
+    for stall in track.stalls() {
+      free.reserve(place(layout, stall.from), place(layout, stall.to), stall_reach)
+    }
+
+    end = place(layout, track.end)
+    if track.ending == :no_flow { free.reserve(end, end, cross_reach) }
+  }
+
+  for i, track in tracks {
+    number = "{i + 1}"
+    reach = Reach { across: badge_radius + stretch_for(number), down: badge_radius }
+
+    // Each pig's number is further along than the last's, to spread out those on one path.
+    wanted = badge_place(layout, track, F32(i + 1) / F32(tracks.size + 1))
+    spot = free.find(wanted, path(layout, track.start, track.legs), reach) else wanted
+    free.reserve(spot, spot, reach)
+    draw_badge(edit canvas, number, spot)
+  }
 }
 
 // A point that's part of the way along the pig's longest run between stalls. If the pig hardly
@@ -60,14 +86,16 @@ fn badge_place(layout: Layout, track: Track, share: F32) -> Vec2 {
 
 fn extent(run: [Vec2]) -> F32 { run[run.size - 1].x - run[0].x }
 
-fn draw_badge(edit canvas: Canvas, number: Int, near: Vec2) {
+fn draw_badge(edit canvas: Canvas, number: Str, near: Vec2) {
   (x, y) = (near.x.to_int_clamped(), near.y.to_int_clamped())
-  text = "{number}"
-  stretch = max(lettering.width_of(text) - 8, 0) / 2
+  stretch = stretch_for(number)
   ends = [pen.middle_of(x - stretch, y), pen.middle_of(x + stretch, y)]
   draw_outlined(edit canvas, Pen { ..moving, width: 19 }, ends)
-  lettering.write(edit canvas, text, x, y, :middle, outline)
+  lettering.write(edit canvas, number, x, y, :middle, outline)
 }
+
+// A badge is a circle, which is stretched by this much each way for a longer number.
+fn stretch_for(number: Str) -> Size { max(lettering.width_of(number) - 8, 0) / 2 }
 
 fn place(layout: Layout, point: Point) -> Vec2 {
   claim never panics
