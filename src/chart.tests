@@ -310,3 +310,30 @@ test "every pig's number can be read" (flows: [Flow; 7], fleet: Fleet) {
   (picture, _) = over_two_climbs(flows, fleet.map(entrant => entrant.pig()))
   for number in 1..=fleet.size { expect find_number(picture, number) is not none }
 }
+
+test "a pig that stalls with every surge of the flow is drawn in red" {
+  line = profile.parse("distance_m,elevation_m\n0,0\n1000,0\n2000,100\n")
+  var rows = "time_s,distance_m,holdup,velocity_m_s\n"
+  for i in 0..=720 {
+    rows += "{i * 5},0,0.5,{1 + i % 2}\n{i * 5},2000,0.5,{1 + i % 2}\n"
+  }
+
+  grid = simulation.parse(rows, line)
+  followed = track.follow(Pig { launch: 0 }, line, grid)
+  (picture, stalls) = (draw(line, grid, [followed], 640, 400), followed.stalls())
+  expect stalls.size > 100
+  expect stalls.count(stall => not is_color(under(picture, stall.from), pig_paths.stalled.color))
+    == 0
+}
+
+test "paths that run close together keep their color" {
+  pigs = List.filled_by(4, i => Pig { launch: i * 36_000_000, slip: 0, drive: 1000 })
+  picture = chart_of(1, pigs)
+  expect shown(picture, 100, 100 + each(0, 36, 72, 108)) == packed(pig_paths.moving.color)
+}
+
+// The pixel of a small chart that this point of a track is in.
+fn under(picture: Canvas, point: track.Point) -> Rgb {
+  x = 90 + min(point.position * 440 / 2_000_000, 439)
+  picture.at(x, 141 + min(point.time * 199 / 3_600_000_000, 198))
+}
