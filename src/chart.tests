@@ -131,10 +131,7 @@ fn is_near(stall: Stall, x: Int, y: Int, reach: F64) -> Bool {
   (F64(x) + 0.5 - across).abs() <= reach and top - reach <= F64(y) + 0.5 <= bottom + reach
 }
 
-test "the plot is red where a pig stalls, and nowhere else" (
-  flows: [Flow; 7],
-  second_launch: Launch,
-) {
+test "the plot is only red where a pig stalls" (flows: [Flow; 7], second_launch: Launch) {
   (picture, tracks) =
     over_two_climbs(flows, [Pig { launch: 0 }, Pig { launch: second_launch, slip: 4000 }])
   stalls = tracks.flat_map(followed => followed.stalls())
@@ -142,26 +139,12 @@ test "the plot is red where a pig stalls, and nowhere else" (
   var strays = 0
   for y in plot.top..plot.bottom() {
     for x in plot.left..plot.right() {
-      off = picture.at(x, y) - red
-      is_red = off.r.abs() + off.g.abs() + off.b.abs() < 0.001
+      is_red = is_color(picture.at(x, y), red)
       if is_red and not stalls.any(stall => is_near(stall, x, y, 3)) { strays += 1 }
     }
   }
 
   expect strays == 0
-
-  // The dark outline of a stall that's drawn later may cross this one, and so may a cross.
-  crosses = tracks
-    .filter(followed => followed.ending == :no_flow)
-    .map(followed => Stall { from: followed.end, to: followed.end })
-  for i, stall in stalls {
-    for time in [stall.from.time, (stall.from.time + stall.to.time) / 2, stall.to.time] {
-      (x, y) = (90 + stall.from.position * 440 / 2_000_000, 141 + time * 199 / 3_600_000_000)
-      if stalls[i + 1..].any(later => is_near(later, x, y, 5)) { continue }
-      if crosses.any(cross => is_near(cross, x, y, 10)) { continue }
-      expect packed(picture.at(x, y)) == packed(red)
-    }
-  }
 }
 
 // Whether the picture has this text at this point. It compares the pixels that the pen fully
@@ -333,7 +316,55 @@ test "paths that run close together keep their color" {
 }
 
 // The pixel of a small chart that this point of a track is in.
+fn pixel_of(point: track.Point) -> (Int, Int) {
+  (
+    90 + min(point.position * 440 / 2_000_000, 439),
+    141 + min(point.time * 199 / 3_600_000_000, 198),
+  )
+}
+
 fn under(picture: Canvas, point: track.Point) -> Rgb {
-  x = 90 + min(point.position * 440 / 2_000_000, 439)
-  picture.at(x, 141 + min(point.time * 199 / 3_600_000_000, 198))
+  (x, y) = pixel_of(point)
+  picture.at(x, y)
+}
+
+fn ends_and_middle(from: track.Point, to: track.Point) -> [track.Point; 3] {
+  middle = track.Point {
+    time: (from.time + to.time) / 2,
+    position: (from.position + to.position) / 2,
+  }
+
+  [from, middle, to]
+}
+
+// A cross may cover a stall, and anything may cover a path. But no mark hides one of its own kind.
+test "every cross, stall and path has its color" (flows: [Flow; 7], fleet: Fleet) {
+  (picture, tracks) = over_two_climbs(flows, fleet.map(entrant => entrant.pig()))
+  crosses = tracks
+    .filter(followed => followed.ending == :no_flow)
+    .map(followed => Stall { from: followed.end, to: followed.end })
+  for cross in crosses { expect is_color(under(picture, cross.from), shading.white) }
+
+  stalls = tracks.flat_map(followed => followed.stalls())
+  for stall in stalls {
+    for point in ends_and_middle(stall.from, stall.to) {
+      (x, y) = pixel_of(point)
+      if crosses.any(cross => is_near(cross, x, y, 10)) { continue }
+      expect is_color(picture.at(x, y), pig_paths.stalled.color)
+    }
+  }
+
+  numbers = List.filled_by(fleet.size, i => find_number(picture, i + 1) else panic("it's hidden"))
+  for leg in tracks.flat_map(followed => followed.legs) {
+    for point in ends_and_middle(leg.from, leg.to) {
+      (x, y) = pixel_of(point)
+      if crosses.any(cross => is_near(cross, x, y, 10))
+          or stalls.any(stall => is_near(stall, x, y, 5))
+          or numbers.any(number => (number.0 - x).abs() <= 15 and (number.1 - y).abs() <= 11) {
+        continue
+      }
+
+      expect is_color(picture.at(x, y), pig_paths.moving.color)
+    }
+  }
 }
