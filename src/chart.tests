@@ -233,7 +233,9 @@ test "only the climb that stalls a pig is red, and the legend has the paths' col
 fn find_number(picture: Canvas, number: Int) -> (Int, Int)? {
   var alone = Canvas(41, 13, pig_paths.moving.color)
   lettering.write(edit alone, "{number}", 20, 6, :middle, shading.srgb(0x20140a))
-  reach = lettering.width_of("{number}") / 2 + 1
+
+  // This takes in the edge of any digit that would come before or after it.
+  reach = lettering.width_of("{number}") / 2 + 3
   for y in 6..picture.height - 6 {
     for x in reach..picture.width - reach {
       if has_copy(picture, x, y, alone, reach) { return (x, y) }
@@ -244,7 +246,7 @@ fn find_number(picture: Canvas, number: Int) -> (Int, Int)? {
 }
 
 fn has_copy(picture: Canvas, x: Int, y: Int, alone: Canvas, reach: Int) -> Bool {
-  for down in -6..=6 {
+  for down in -5..=5 {
     for across in -reach..=reach {
       if not is_color(picture.at(x + across, y + down), alone.at(20 + across, 6 + down)) {
         return false
@@ -367,4 +369,10 @@ test "every cross, stall and path has its color" (flows: [Flow; 7], fleet: Fleet
       expect is_color(picture.at(x, y), pig_paths.moving.color)
     }
   }
+}
+
+test "the 1 of a 10 isn't taken for a pig's number" {
+  var picture = Canvas(41, 13, pig_paths.moving.color)
+  lettering.write(edit picture, "10", 20, 6, :middle, shading.srgb(0x20140a))
+  expect find_number(picture, 10) == (20, 6) and find_number(picture, 1) is none
 }

@@ -18,7 +18,7 @@ pub fn draw(edit canvas: Canvas, layout: Layout, tracks: [Track]) {
   var right = plot.right()
   if tracks.any(track => track.ending == :no_flow) {
     right = write_before(edit canvas, "no flow", right, y)
-    pig_paths.draw_cross(edit canvas, middle_of(right - 8, y))
+    pig_paths.draw_crosses(edit canvas, [middle_of(right - 8, y)])
     right -= 40
   }
 
@@ -44,7 +44,7 @@ fn draw_ramp(edit canvas: Canvas, bar: Rect) {
 // These return the x at which the next thing to the left can end.
 fn line_entry(edit canvas: Canvas, text: Str, pen: Pen, right: Int, y: Int) -> Int {
   end = write_before(edit canvas, text, right, y)
-  pig_paths.draw_outlined(edit canvas, pen, [middle_of(end - 26, y), middle_of(end - 2, y)])
+  pig_paths.draw_outlined(edit canvas, pen, [[middle_of(end - 26, y), middle_of(end - 2, y)]])
   end - 50
 }
 

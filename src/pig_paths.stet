@@ -5,7 +5,7 @@ import ./layout { Layout }
 import ./lettering
 import ./pen { Pen }
 import ./room { Reach, Room }
-import ./track { Leg, Point, Track }
+import ./track { Leg, Point, Stall, Track }
 
 // These are warm, where the holdup's colors are cool.
 pub const moving = Pen { color: srgb(0xffa600), width: 3 }
@@ -21,39 +21,33 @@ const badge_radius = 11
 const badge_clearance: F32 = 18
 
 pub fn draw(edit canvas: Canvas, layout: Layout, tracks: [Track]) {
-  for track in tracks {
-    draw_outlined(edit canvas, moving, path(layout, track.start, track.legs))
-  }
+  paths = tracks.map(track => path(layout, track.start, track.legs))
+  stalls = tracks.flat_map(track => track.stalls()).map(stall => stall_line(layout, stall))
+  crosses = tracks.filter_map(track => {
+    if track.ending == :no_flow { some(place(layout, track.end)) } else { none }
+  })
 
-  draw_badges(edit canvas, layout, tracks)
+  var free = Room(layout.plot())
+  for stall in stalls { free.reserve(stall[0], stall[1], stall_reach) }
+  for cross in crosses { free.reserve(cross, cross, cross_reach) }
 
-  // These go last, since pigs tend to stall in the same places, where one's path could hide
-  // another's stall.
-  for track in tracks {
-    for stall in track.stalls() {
-      draw_outlined(edit canvas, stalled, [place(layout, stall.from), place(layout, stall.to)])
-    }
+  // Pigs tend to stall in the same places, so stalls go over every path.
+  draw_outlined(edit canvas, moving, paths)
+  draw_badges(edit canvas, layout, tracks, free)
+  draw_outlined(edit canvas, stalled, stalls)
+  draw_crosses(edit canvas, crosses)
+}
 
-    if track.ending == :no_flow { draw_cross(edit canvas, place(layout, track.end)) }
-  }
+fn stall_line(layout: Layout, stall: Stall) -> List<Vec2> {
+  [place(layout, stall.from), place(layout, stall.to)]
 }
 
 fn path(layout: Layout, start: Point, legs: [Leg]) -> List<Vec2> {
   [place(layout, start)] + legs.map(leg => place(layout, leg.to))
 }
 
-// Numbers each pig, clear of every stall, cross and other number unless the plot has no room left.
-fn draw_badges(edit canvas: Canvas, layout: Layout, tracks: [Track]) {
-  var free = Room(layout.plot())
-  for track in tracks {
-    for stall in track.stalls() {
-      free.reserve(place(layout, stall.from), place(layout, stall.to), stall_reach)
-    }
-
-    end = place(layout, track.end)
-    if track.ending == :no_flow { free.reserve(end, end, cross_reach) }
-  }
-
+// Numbers each pig, in a spot that's free unless the plot has no room left.
+fn draw_badges(edit canvas: Canvas, layout: Layout, tracks: [Track], take free: Room) {
   for i, track in tracks {
     number = "{i + 1}"
     reach = Reach { across: badge_radius + stretch_for(number), down: badge_radius }
@@ -89,8 +83,8 @@ fn extent(run: [Vec2]) -> F32 { run[run.size - 1].x - run[0].x }
 fn draw_badge(edit canvas: Canvas, number: Str, near: Vec2) {
   (x, y) = (near.x.to_int_clamped(), near.y.to_int_clamped())
   stretch = stretch_for(number)
-  ends = [pen.middle_of(x - stretch, y), pen.middle_of(x + stretch, y)]
-  draw_outlined(edit canvas, Pen { ..moving, width: 19 }, ends)
+  ends: List<Vec2> = [pen.middle_of(x - stretch, y), pen.middle_of(x + stretch, y)]
+  draw_outlined(edit canvas, Pen { ..moving, width: 19 }, [ends])
   lettering.write(edit canvas, number, x, y, :middle, outline)
 }
 
@@ -106,14 +100,19 @@ fn place(layout: Layout, point: Point) -> Vec2 {
   vec2(layout.across.position_of(point.position), layout.down.position_of(point.time))
 }
 
-// The outline keeps a line clear against both ends of the ramp.
-pub fn draw_outlined(edit canvas: Canvas, core: Pen, points: [Vec2]) {
-  Pen { color: outline, width: core.width + 2.5 }.draw(edit canvas, points)
-  core.draw(edit canvas, points)
+// The outline keeps a line clear against both ends of the ramp. Every outline goes under every
+// core, or lines that are close together would black each other out.
+pub fn draw_outlined(edit canvas: Canvas, core: Pen, lines: [List<Vec2>]) {
+  for layer in [Pen { color: outline, width: core.width + 2.5 }, core] {
+    for line in lines { layer.draw(edit canvas, line) }
+  }
 }
 
-pub fn draw_cross(edit canvas: Canvas, middle: Vec2) {
+pub fn draw_crosses(edit canvas: Canvas, middles: [Vec2]) {
+  draw_outlined(edit canvas, Pen { color: shading.white, width: 3 }, middles.map(cross_line))
+}
+
+fn cross_line(middle: Vec2) -> List<Vec2> {
   (falling, rising) = (vec2(6, 6), vec2(6, -6))
-  strokes = [middle - falling, middle + falling, middle, middle - rising, middle + rising]
-  draw_outlined(edit canvas, Pen { color: shading.white, width: 3 }, strokes)
+  [middle - falling, middle + falling, middle, middle - rising, middle + rising]
 }
