@@ -15,6 +15,11 @@ test "a unit is used once the span has three of it" {
     == [:second, :minute, :hour]
 }
 
+test "an axis has two numbers, even if only one of the roundest is on it" {
+  expect labels(101_250, 188_750, :metre, 4) == "120 180"
+  expect labels(11 * 3_600_000_000, 19 * 3_600_000_000 + 1, :hour, 4) == "12 18"
+}
+
 type Steps = Int where 3 <= it <= 200
 
 test "any span gets a few ticks, all inside it" (span: Span, most_steps: Steps) {
