@@ -24,6 +24,33 @@ type Steps = Int where 3 <= it <= 200
 
 test "any span gets a few ticks, all inside it" (span: Span, most_steps: Steps) {
   ticks = choose(span, time_unit(span), most_steps)
-  expect 1 <= ticks.size <= most_steps + 1
+  expect 2 <= ticks.size <= most_steps + 1
   expect ticks.all(tick => span.low <= tick.value <= span.high)
+}
+
+type Start = Int where -1000 <= it <= 1000
+type Length = Int where 1 <= it <= 1000
+type Power = Int where 0 <= it <= 11
+type FewSteps = Int where 3 <= it <= 8
+
+test "a value can be read from any axis, however short" (
+  start: Start,
+  length: Length,
+  power: Power,
+  most_steps: FewSteps,
+) {
+  span = Span { low: start * Int(10).pow(power), high: (start + length) * Int(10).pow(power) }
+  unit = each(distance_unit(span), time_unit(span))
+  ticks = choose(span, unit, most_steps)
+  expect ticks.size >= 2
+  for i, tick in ticks {
+    expect span.low <= tick.value <= span.high
+    expect (Millionths.read(tick.label) else panic("it's a number")).units * i128(unit.size)
+      == i128(tick.value) * 1_000_000
+
+    // Each label has the room that was asked for.
+    if i > 0 {
+      expect (tick.value - ticks[i - 1].value) * most_steps >= span.high - span.low
+    }
+  }
 }
