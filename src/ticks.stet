@@ -24,9 +24,21 @@ pub data Tick { value: Int, label: Text }
 
 type Millionths = Decimal(6)
 
-// Returns ticks that are 1, 2 or 5 times a power of ten apart, with at most `most_steps` between
-// the first and the last.
+// Returns two ticks or more at round values, with at most `most_steps` between the first and the
+// last.
 pub fn choose(span: Span, unit: Unit, most_steps: Int) -> List<Tick> {
+  require most_steps >= 1
+
+  ticks = round_ticks(span, unit, most_steps)
+  if ticks.size >= 2 { return ticks }
+
+  // One number gives no scale. Five steps always have two ticks, but those in between may not fit.
+  finer = round_ticks(span, unit, 5)
+  [finer[0], finer[finer.size - 1]]
+}
+
+// These are 1, 2 or 5 times a power of ten apart.
+fn round_ticks(span: Span, unit: Unit, most_steps: Int) -> List<Tick> {
   require most_steps >= 1
 
   step = round_step(unit, (span.high - span.low).ceil_div(most_steps))
