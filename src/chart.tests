@@ -376,3 +376,27 @@ test "the 1 of a 10 isn't taken for a pig's number" {
   lettering.write(edit picture, "10", 20, 6, :middle, shading.srgb(0x20140a))
   expect find_number(picture, 10) == (20, 6) and find_number(picture, 1) is none
 }
+
+// How many pixels around the picture's edge aren't blank, as they wouldn't be under a cut label.
+fn ink_on_edge(picture: Canvas) -> Int {
+  (right, bottom) = (picture.width - 1, picture.height - 1)
+  var inked = 0
+  for x in 0..=right {
+    inked += [0, bottom].count(y => picture.at(x, y) != shading.white)
+  }
+
+  for y in 0..=bottom {
+    inked += [0, right].count(x => picture.at(x, y) != shading.white)
+  }
+
+  inked
+}
+
+test "a long time label isn't cut off" {
+  // Two seconds of a run that's 200 days old has labels such as 17280000.5.
+  line = profile.parse("distance_m,elevation_m\n0,0\n10,0\n")
+  (first, last) = each(("17280000", "17280002"), ("123456780", "123456900"))
+  rows = "{first},0,0,1\n{first},10,0,1\n{last},0,0,1\n{last},10,0,1"
+  grid = simulation.parse("time_s,distance_m,holdup,velocity_m_s\n{rows}", line)
+  expect ink_on_edge(draw(line, grid, [], 640, 400)) == 0
+}
