@@ -58,6 +58,10 @@ pub fn mark_right(edit canvas: Canvas, area: Rect, y: Int, text: Str) {
   label(edit canvas, text, area.right() + 10, y, :left)
 }
 
+// A number that lost a digit at the picture's edge would read as another, so all of it has to fit.
 pub fn label(edit canvas: Canvas, text: Str, x: Int, y: Int, anchor: Anchor) {
+  require lettering.has_glyphs(text)
+  require 0 < lettering.left_of(text, x, anchor) < canvas.width - 1 - lettering.width_of(text)
+
   lettering.write(edit canvas, text, x, y, anchor, ink)
 }

@@ -1,6 +1,7 @@
 import shading { Rgb }
 import ./lettering
 import ./pig { Pig }
+import ./profile { Station }
 import ./simulation { Sample }
 import ./track { Stall }
 
@@ -399,4 +400,41 @@ test "a long time label isn't cut off" {
   rows = "{first},0,0,1\n{first},10,0,1\n{last},0,0,1\n{last},10,0,1"
   grid = simulation.parse("time_s,distance_m,holdup,velocity_m_s\n{rows}", line)
   expect ink_on_edge(draw(line, grid, [], 640, 400)) == 0
+}
+
+// Part of an axis that may be tiny or huge, and anywhere from its start to its limit.
+type Window { thousandths: Thousandths, digit: Digit, power: Power }
+type Thousandths = Int where 0 <= it <= 1000
+type Digit = Int where 1 <= it <= 9
+type Power = Int where 0 <= it <= 15
+
+fn Window.ends(self, limit: Int) -> [Int; 2] {
+  length = min(@digit * Int(10).pow(@power), limit)
+  low = (limit - length) / 1000 * @thousandths
+  [low, low + length]
+}
+
+test "every label is whole, for any distances, elevations and times" (
+  along: Window,
+  up: Window,
+  during: Window,
+  wider: Extra,
+  taller: Extra,
+) {
+  (distances, heights) = (along.ends(100_000_000_000), up.ends(200_000_000_000))
+  line = Profile.new(List.filled_by(2, i => Station {
+    distance: distances[i],
+    elevation: heights[i] - 100_000_000_000,
+  }))
+
+  var samples = List<Sample>()
+  for time in during.ends(1_000_000_000_000_000) {
+    for distance in distances {
+      samples.push(Sample { time, distance, holdup: 0, velocity: 0 })
+    }
+  }
+
+  grid = Grid.new(samples)
+  followed = track.follow(Pig { launch: grid.times.first() }, line, grid)
+  expect ink_on_edge(draw(line, grid, [followed], 640 + wider, 400 + taller)) == 0
 }

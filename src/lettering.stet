@@ -53,12 +53,7 @@ pub type Anchor = left | middle | right
 pub fn write(edit canvas: Canvas, text: Str, x: Int, y: Int, anchor: Anchor, color: Rgb) {
   require has_glyphs(text)
 
-  var left = match anchor {
-    :left => x
-    :middle => x - width_of(text) / 2
-    :right => x - width_of(text)
-  }
-
+  var left = left_of(text, x, anchor)
   for character in text.bytes {
     for stroke in glyph(character) {
       points = stroke.map(((across, down)) => middle_of(left + across, y - digit_height / 2 + down))
@@ -66,6 +61,16 @@ pub fn write(edit canvas: Canvas, text: Str, x: Int, y: Int, anchor: Anchor, col
     }
 
     left += advance(character)
+  }
+}
+
+pub fn left_of(text: Str, x: Int, anchor: Anchor) -> Int {
+  require has_glyphs(text)
+
+  match anchor {
+    :left => x
+    :middle => x - width_of(text) / 2
+    :right => x - width_of(text)
   }
 }
 
