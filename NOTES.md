@@ -43,4 +43,5 @@
 - So that the arithmetic stays exact, input is refused beyond 100,000 km, 1,000,000,000 s or
   1,000 m/s, or with a negative distance or time. Drive goes up to 10,000%.
 - The picture is from 640 by 400 to 10,000 by 10,000 pixels. Its lettering stays the same size.
+- Each axis has at least two numbers, and the left margin widens so that a long one isn't cut off.
 - The chart is never written over an input, or to a terminal.

@@ -14,7 +14,12 @@ import ./track { Track }
 pub fn draw(line: Profile, grid: Grid, tracks: [Track], width: Width, height: Height) -> Canvas {
   distances = Span { low: line.start(), high: line.end() }
   times = Span { low: grid.times.first(), high: grid.times.last() }
-  page = Layout(width, height, distances, times)
+
+  // The ticks on the left only depend on heights, so a wider margin doesn't change them.
+  usual = Layout(width, height, distances, times)
+  margin = axes.margin_for(axes.time_ticks(usual) + terrain.elevation_ticks(usual, line))
+  page = Layout(width, height, distances, times, margin)
+
   var picture = Canvas(width, height, shading.white)
   heat_map.paint(edit picture, page, grid)
   axes.draw(edit picture, page)

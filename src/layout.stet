@@ -61,7 +61,10 @@ pub fn Scale.value_at(self, n: Int) -> F64 {
   F64(@span.low) + F64(@span.high - @span.low) * (F64(n) + 0.5) / F64(@pixels)
 }
 
-const left_margin = 90
+// The left margin is widened for long labels.
+pub const usual_left_margin = 90
+pub type LeftMargin = Int where usual_left_margin <= it <= 200
+
 const right_margin = 110
 const top_margin = 44
 const gap_below_strip = 40
@@ -77,7 +80,13 @@ pub type Layout {
   claim 0 < @across.first_pixel and @across.first_pixel + @across.pixels < @width
   claim 0 < @down.first_pixel and @down.first_pixel + @down.pixels < @height
 
-pub fn Layout.new(width: Width, height: Height, distances: Span, times: Span) -> Layout {
+pub fn Layout.new(
+  width: Width,
+  height: Height,
+  distances: Span,
+  times: Span,
+  left_margin: LeftMargin = usual_left_margin,
+) -> Layout {
   claim never panics
   claim result.width == width and result.height == height
   claim result.across.span == distances and result.down.span == times

@@ -7,7 +7,7 @@ import ./layout { Layout, Scale, Span }
 import ./pen { Pen }
 import ./pig_paths
 import ./profile { Profile, Station }
-import ./ticks
+import ./ticks { Tick }
 import ./track { Track }
 import ./units
 
@@ -30,11 +30,15 @@ pub fn draw(edit canvas: Canvas, layout: Layout, line: Profile, tracks: [Track])
     Pen { ..pig_paths.stalled, width: 4 }.draw(edit canvas, points[segment..segment + 2])
   }
 
-  for tick in ticks.choose(elevations, :metre, max(area.height / 24, 3)) {
+  for tick in elevation_ticks(layout, line) {
     axes.mark_left(edit canvas, area, depths.pixel_of(-tick.value), tick.label)
   }
 
   axes.label(edit canvas, "elevation (m)", 16, area.top - 20, :left)
+}
+
+pub fn elevation_ticks(layout: Layout, line: Profile) -> List<Tick> {
+  ticks.choose(elevation_span(line), :metre, max(layout.strip().height / 24, 3))
 }
 
 // This leaves a margin above and below the pipe, even if it's level.
