@@ -24,3 +24,9 @@ for alias in soft.ppm hard.ppm; do
   grep -q 'is an input' refusal
   cmp flow.csv kept.csv
 done
+
+# Nor is it written to through standard output.
+status=0
+"$PROGRAM" "$example/profile.csv" flow.csv >> flow.csv 2> refusal || status=$?
+cmp flow.csv kept.csv
+[ $status -eq 2 ]
