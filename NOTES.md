@@ -44,4 +44,5 @@
   1,000 m/s, or with a negative distance or time. Drive goes up to 10,000%.
 - The picture is from 640 by 400 to 10,000 by 10,000 pixels. Its lettering stays the same size.
 - Each axis has at least two numbers, and the left margin widens so that a long one isn't cut off.
-- The chart is never written over an input, or to a terminal.
+- The chart is never written over an input, or to a terminal, whether by `-o` or by standard output.
+  With `-o`, any character device but /dev/null counts as a terminal.

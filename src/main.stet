@@ -29,20 +29,32 @@ fn load<T: Owned>(file: cli.File, parse: fn(Str) -> T fails BadInput) -> T {
   parse(text) catch e { fail BadInput { message: "{file.text()}: {e.message}" } }
 }
 
+// The chart goes to --out, or else to standard output. Either may lead to an input or a terminal.
 fn check_destination(options: Options) {
-  if options.out is some(out) {
-    if io.is_same_file(out.path(), options.profile.path())
-        or io.is_same_file(out.path(), options.simulation.path()) {
-      fail BadInput { message: "{out.text()} is an input, and the chart would replace it" }
-    }
-  } else if Terminal.is_terminal(:output) {
+  target: Path = options.out?.path() else "/dev/stdout"
+
+  // A terminal that's named can't be told from other devices, so all but /dev/null count as one.
+  is_terminal = if options.out is none {
+    Terminal.is_terminal(:output)
+  } else {
+    io.stat(target)?.kind == :char_device and not io.is_same_file(target, "/dev/null")
+  }
+
+  if is_terminal {
     fail BadInput { message: "a PPM can't be shown on a terminal, so name a file with -o" }
+  }
+
+  for input in [options.profile, options.simulation] {
+    if io.is_same_file(target, input.path()) {
+      name = (options.out else input).text()
+      fail BadInput { message: "{name} is an input, and the chart would replace it" }
+    }
   }
 }
 
 fn run(options: Options) {
   claim before io.save_or_print(_, _) { check_destination returned _ }
-  claim never uses files except [io.read_text, io.is_same_file, io.save_or_print]
+  claim never uses files except [io.read_text, io.stat, io.is_same_file, io.save_or_print]
 
   line = load(options.profile, profile.parse)
   grid = load(options.simulation, text => simulation.parse(text, line))
