@@ -29,12 +29,12 @@ fn load<T: Owned>(file: cli.File, parse: fn(Str) -> T fails BadInput) -> T {
   parse(text) catch e { fail BadInput { message: "{file.text()}: {e.message}" } }
 }
 
-// The chart goes to --out, or else to standard output. Either may lead to an input or a terminal.
-fn check_destination(options: Options) {
-  target: Path = options.out?.path() else "/dev/stdout"
+// The chart goes to `out`, or else to standard output. Either may lead to an input or a terminal.
+fn check_destination(out: Path?, options: Options) {
+  target: Path = out else "/dev/stdout"
 
   // A terminal that's named can't be told from other devices, so all but /dev/null count as one.
-  is_terminal = if options.out is none {
+  is_terminal = if out is none {
     Terminal.is_terminal(:output)
   } else {
     io.stat(target)?.kind == :char_device and not io.is_same_file(target, "/dev/null")
@@ -53,15 +53,17 @@ fn check_destination(options: Options) {
 }
 
 fn run(options: Options) {
-  claim before io.save_or_print(_, _) { check_destination returned _ }
+  claim before io.save_or_print(target, _) { check_destination(target, _) returned _ }
+  claim never uses Stdout except [io.save_or_print]
   claim never uses files except [io.read_text, io.stat, io.is_same_file, io.save_or_print]
 
   line = load(options.profile, profile.parse)
   grid = load(options.simulation, text => simulation.parse(text, line))
   tracks = options.pigs.map(pig => track.follow(launch.parse(pig, grid.times), line, grid))
-  check_destination(options)
+  out = options.out?.path()
+  check_destination(out, options)
   ppm = chart.draw(line, grid, tracks, options.width, options.height).to_ppm()
-  io.save_or_print(options.out?.path(), add => add(ppm))
+  io.save_or_print(out, add => add(ppm))
   for i, followed in tracks { io.print_error(report.describe(i + 1, followed)) }
 
   // A few are a solver's overshoot, but a lot may mean that the file is in percent.
