@@ -173,3 +173,12 @@ test "a file that can't be used is named" with scenarios {
       == refused("x: a grid needs at least two times and two distances")
   })
 }
+
+test "other columns are ignored, even with a repeated name or a Windows degree sign"
+    with scenarios {
+  with_tool(() => {
+    notes = each(copy ",note,note".bytes, concat([",T (", [0xb0], "C),note"]))
+    write_file("x", concat(["distance_m,elevation_m", notes, "\n0,0,4,\n2000,0,4,\n"]))
+    expect run_command("x flow.csv {small}") == CommandResult {}
+  })
+}
