@@ -182,3 +182,53 @@ test "other columns are ignored, even with a repeated name or a Windows degree s
     expect run_command("x flow.csv {small}") == CommandResult {}
   })
 }
+
+// A column that the program has no use for. It goes before or after the others.
+type OtherColumn { name: Scrap, cell: Scrap, is_first: Bool }
+type Scrap = List<u8> where it.size <= 4
+type OtherColumns = List<OtherColumn> where it.size <= 4
+
+fn with_others(text: Str, others: [OtherColumn]) -> List<u8> {
+  var file = List<u8>()
+  for i, line in text.lines() {
+    var row = copy line.bytes
+    for other in others {
+      quoted =
+        concat(["\"", (if i == 0 { other.name } else { other.cell }).replace("\"", "\"\""), "\""])
+      row = if other.is_first { concat([quoted, ",", row]) } else { concat([row, ",", quoted]) }
+    }
+
+    file.extend(concat([row, "\n"]))
+  }
+
+  file
+}
+
+test "no other column changes the chart or the report" (others: OtherColumns) with scenarios {
+  with_tool(() => {
+    command = "line.csv flow.csv {small} --pig 0"
+    (plain, plain_chart) = (run_command(command), saved_chart())
+    write_file("line.csv", with_others(line_csv, others))
+    write_file("flow.csv", with_others(flow_csv, others))
+    expect run_command(command) == plain and plain.exit_code == 0
+    expect saved_chart() == plain_chart
+  })
+}
+
+test "a column that's used has to be beyond doubt" with scenarios {
+  with_tool(() => {
+    write_file("x", "distance_m,elevation_m,{each("", " ")}elevation_m\n0,0,0\n2000,0,9\n")
+    expect run_command("x flow.csv {small}").exit_code == 2
+    write_file("x", concat(["distance_m,elevation_m\n0,0\n2000,1", [0xa0], "000\n"]))
+    expect run_command("x flow.csv {small}").exit_code == 2
+  })
+}
+
+test "a file in UTF-16 is refused as such" with scenarios {
+  with_tool(() => {
+    var file: List<u8> = [0xff, 0xfe]
+    for byte in line_csv.bytes { file.put_le16(byte) }
+    write_file("x", file)
+    expect run_command("x flow.csv {small}") == refused("x: it isn't UTF-8 text")
+  })
+}
