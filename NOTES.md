@@ -39,6 +39,8 @@
   to it. Others beyond the ends have no pixel of their own.
 - A pixel with samples in it shows the wettest of them. Any other is interpolated. That's done
   for time first, and then for distance.
+- Columns that aren't used may repeat a name, and needn't be UTF-8. A file is refused if it repeats a
+  column that's used, is in UTF-16, or isn't valid CSV, as when a quote is in an unquoted cell.
 - Holdup outside 0 to 1 gets a warning. A cell that isn't a finite number is refused.
 - So that the arithmetic stays exact, input is refused beyond 100,000 km, 1,000,000,000 s or
   1,000 m/s, or with a negative distance or time. Drive goes up to 10,000%.

@@ -5,6 +5,7 @@ import ./chart
 import ./launch
 import ./layout
 import ./profile
+import ./records
 import ./report
 import ./simulation
 import ./track
@@ -25,8 +26,8 @@ Options is cli.Cli {
 }
 
 fn load<T: Owned>(file: cli.File, parse: fn(Str) -> T fails BadInput) -> T {
-  text = io.read_text(file.path()) catch e { fail BadInput { message: e.unquoted() } }
-  parse(text) catch e { fail BadInput { message: "{file.text()}: {e.message}" } }
+  bytes = io.read(file.path()) catch e { fail BadInput { message: e.unquoted() } }
+  parse(records.text_of(bytes)) catch e { fail BadInput { message: "{file.text()}: {e.message}" } }
 }
 
 // The chart goes to `out`, or else to standard output. Either may lead to an input or a terminal.
@@ -55,7 +56,7 @@ fn check_destination(out: Path?, options: Options) {
 fn run(options: Options) {
   claim before io.save_or_print(target, _) { check_destination(target, _) returned _ }
   claim never uses Stdout except [io.save_or_print]
-  claim never uses files except [io.read_text, io.stat, io.is_same_file, io.save_or_print]
+  claim never uses files except [io.read, io.stat, io.is_same_file, io.save_or_print]
 
   line = load(options.profile, profile.parse)
   grid = load(options.simulation, text => simulation.parse(text, line))

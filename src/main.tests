@@ -218,7 +218,7 @@ test "no other column changes the chart or the report" (others: OtherColumns) wi
 test "a column that's used has to be beyond doubt" with scenarios {
   with_tool(() => {
     write_file("x", "distance_m,elevation_m,{each("", " ")}elevation_m\n0,0,0\n2000,0,9\n")
-    expect run_command("x flow.csv {small}").exit_code == 2
+    expect run_command("x flow.csv {small}") == refused("x: two columns are named elevation_m")
     write_file("x", concat(["distance_m,elevation_m\n0,0\n2000,1", [0xa0], "000\n"]))
     expect run_command("x flow.csv {small}").exit_code == 2
   })

@@ -1,5 +1,6 @@
 // A line's elevation profile: straight segments between surveyed points.
 import csv
+import ./records
 import ./units { BadInput, Distance, Elevation }
 
 pub data Station { distance: Distance, elevation: Elevation }
@@ -14,10 +15,7 @@ data Row { distance_m: units.DistanceInMetres, elevation_m: units.ElevationInMet
 Row is csv.Csv
 
 pub fn parse(text: Str) -> Profile {
-  rows = csv.decode<Row>(text, ',', csv.RecordOptions { trim_cells: true }) catch e {
-    fail BadInput { message: "{e}" }
-  }
-
+  rows = records.decode<Row>(text)
   Profile.new(rows.map(row => Station {
     distance: units.distance(row.distance_m),
     elevation: units.elevation(row.elevation_m),

@@ -4,6 +4,7 @@ part simulation_proofs
 import csv
 import ./axis { Axis, Coordinate }
 import ./profile { Profile }
+import ./records
 import ./units { BadInput, Distance, Time, Velocity }
 
 // Solvers overshoot, so a holdup may be outside 0 to 1 here. It's held there when it's colored.
@@ -48,10 +49,7 @@ Row is csv.Csv
 
 // Reads a simulation of `line`.
 pub fn parse(text: Str, line: Profile) -> Grid {
-  rows = csv.decode<Row>(text, ',', csv.RecordOptions { trim_cells: true }) catch e {
-    fail BadInput { message: "{e}" }
-  }
-
+  rows = records.decode<Row>(text)
   grid = Grid.new(rows.map(row => Sample {
     time: units.time(row.time_s),
     distance: units.distance(row.distance_m),
