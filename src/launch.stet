@@ -20,10 +20,14 @@ pub fn parse(text: Str, times: Axis) -> Pig {
   for part in parts[1..] {
     match part.trim().cut('=') {
       ("slip", some(value)) if slip is none => {
-        slip = parse_slip(value) else fail refusal(text, "slip is a percentage from 0 to 99.99")
+        slip = parse_slip(value)
+          else fail refusal(text, "slip is a percentage from 0 to 99.99, with two decimals at most")
       }
       ("drive", some(value)) if drive is none => {
-        drive = parse_drive(value) else fail refusal(text, "drive is a percentage from 0 to 10000")
+        drive = parse_drive(value) else fail refusal(
+          text,
+          "drive is a percentage from 0 to 10000, with two decimals at most",
+        )
       }
       else =>
         fail refusal(text, "only slip=PERCENT and drive=PERCENT can follow the time, once each")

@@ -17,8 +17,10 @@ expect read("1h30m, drive=2.5%, slip=99.99")
 test "a pig that can't be launched is refused" {
   expect why(each("", "soon", "nan", "-5", "1e99")) == "expected a time, such as 90s or 1h30m"
   expect why(each("59.9", "2h1s")) == "the simulation only runs from 60 s to 7200 s"
-  expect why("1h,slip={each("100", "-1", "")}") == "slip is a percentage from 0 to 99.99"
-  expect why("1h,drive={each("-1", "10000.01")}") == "drive is a percentage from 0 to 10000"
+  expect why("1h,slip={each("100", "-1", "", "5.555")}")
+    == "slip is a percentage from 0 to 99.99, with two decimals at most"
+  expect why("1h,drive={each("-1", "10000.01", "0.004")}")
+    == "drive is a percentage from 0 to 10000, with two decimals at most"
   expect why(each("1h,", "1h,mass=3", "1h,slip=1,slip=2", "1h,drive=1,drive=2"))
     .starts_with("only slip=PERCENT and")
 }
