@@ -177,7 +177,11 @@ test "a file that can't be used is named" with scenarios {
 test "other columns are ignored, even with a repeated name or a Windows degree sign"
     with scenarios {
   with_tool(() => {
-    notes = each(copy ",note,note".bytes, concat([",T (", [0xb0], "C),note"]))
+    notes = each(
+      copy ",note,note".bytes,
+      concat([",T (", [0xb0], "C),note"]),
+      concat([",", [0x80, 0], ",note"]),
+    )
     write_file("x", concat(["distance_m,elevation_m", notes, "\n0,0,4,\n2000,0,4,\n"]))
     expect run_command("x flow.csv {small}") == CommandResult {}
   })
@@ -226,8 +230,12 @@ test "a column that's used has to be beyond doubt" with scenarios {
 
 test "a file in UTF-16 is refused as such" with scenarios {
   with_tool(() => {
-    var file: List<u8> = [0xff, 0xfe]
-    for byte in line_csv.bytes { file.put_le16(byte) }
+    is_big_endian = each(false, true)
+    var file = List<u8>()
+    for unit in [u16(0xfeff)] + line_csv.bytes.map(byte => u16(byte)) {
+      if is_big_endian { file.put_be16(unit) } else { file.put_le16(unit) }
+    }
+
     write_file("x", file)
     expect run_command("x flow.csv {small}") == refused("x: it isn't UTF-8 text")
   })

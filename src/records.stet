@@ -7,8 +7,11 @@ import ./units { BadInput }
 pub fn text_of(take bytes: List<u8>) -> Text {
   if bytes.utf8() is not none { return bytes.into_text() else panic("it's UTF-8") }
 
-  // UTF-16 is full of zeros, and would only be refused for its header.
-  if bytes.has(0) { fail BadInput { message: "it isn't UTF-8 text" } }
+  // These mark UTF-16, which would otherwise be refused for having the wrong header.
+  if bytes.starts_with([0xff, 0xfe]) or bytes.starts_with([0xfe, 0xff]) {
+    fail BadInput { message: "it isn't UTF-8 text" }
+  }
+
   bytes.utf8_lossy()
 }
 
