@@ -4,13 +4,23 @@
 - **What if the flow stops or reverses where the line doesn't climb?** The spec can't all hold
   there: a pig that moves outruns the flow, and one that waits pauses off a climb. So the pig's path
   ends at that point, and the chart and the report say so. On a climb the pig stalls and waits, and
-  reverse flow counts as no flow. Should a pig wait out a shut-in anywhere instead?
+  reverse flow counts as no flow. One sample of zero is enough to end a path. Should a pig wait out
+  a shut-in anywhere instead?
 - **Is slip a speed, or a share of the flow?** Here it's a share, below 100%. A fixed speed would
   stop a pig on level ground whenever the flow fell below it, which the spec rules out.
 - **How does drive depend on the flow?** The spec doesn't say. Here the steepest gradient that a pig
   can climb grows with the square of the flow velocity, as the pressure drop across a bypass does.
 - **Where does the flow velocity come from?** The spec only names holdup as an input. Here the
   simulation gives a velocity beside each holdup.
+- **Should a finely surveyed profile be smoothed?** Here each segment counts, however short, and
+  elevations are rounded to the millimetre. So a steady 4.9% climb with a point every 0.25 m has
+  segments of 5.2%, and stalls a pig that can climb 5%. With a point every kilometre, the pig passes.
+  The slope could be taken over a least length, such as the pig's.
+- **Should a profile that doesn't fit be refused?** Here a segment may rise by more than its length,
+  and the grid may be any amount longer than the line. So a profile that's in kilometres by mistake
+  gives a wrong chart and report, with no warning.
+- **Should holdup show through a pig's path?** Here the path is solid, and about 5 pixels wide. So a
+  thin slug that keeps pace with a pig is hidden, until the chart is drawn without that pig.
 
 ## Rules that must always hold
 1. A pig never moves backwards, and never passes the end of the line. Its position is in whole
@@ -30,7 +40,8 @@
 - Halfway between two samples, the later or further one gives the flow. At a point of the profile,
   the segment ahead gives the slope.
 - A climb that's exactly as steep as the drive allows doesn't stall the pig.
-- Pigs don't affect the holdup or each other, so their paths may cross.
+- Pigs don't affect the holdup or each other, so their paths may cross. Stalls are drawn over every
+  path, and crosses over every stall. Marks of one kind that are close together merge.
 - A pig's number is on its path, clear of every stall, cross and other number. If the path has no
   room, the number is beside it. It's only covered if there's no room right across the plot.
 - A launch before the simulation's first time, or after its last, is refused.

@@ -77,12 +77,13 @@ Proved of the picture:
   colors a holdup from 0 to 1, and never panics.
 
 Also proved: the chart is only written after its destination has passed a check. That the check
-refuses an input or a terminal is only tested.
+refuses an input or a terminal, with `-o` or without, is only tested.
 
-Checked at run time: that the frames, ticks and color bar stay inside the picture, and that the bar
-only colors a holdup from 0 to 1. Lines and lettering are cut off at the picture's edge.
+Checked at run time: that the frames, ticks, labels and color bar stay inside the picture, and that
+the bar only colors a holdup from 0 to 1.
 
 Only tested: reading the files and `--pig`, that the grid covers the line, the labels, the legend,
-the elevation strip, the PPM's bytes and the report's wording. Tracks are also compared with a
-stepped model, and the plot's pixels with a plain one, on uneven grids that are longer and shorter
-than the line. Nothing here has been compared with a real pig run.
+that pigs' numbers and stalls can be seen among other pigs, the elevation strip, the PPM's bytes and
+the report's wording. Tracks are also compared with a stepped model, and the plot's pixels with a
+plain one, on uneven grids that are longer and shorter than the line. Nothing here has been
+compared with a real pig run.
