@@ -145,6 +145,60 @@ test "holdup that's out of range gets a warning" with scenarios {
   })
 }
 
+// Writes a profile of these points, and ten hours of steady flow between two distances.
+fn write_inputs(points: Str, from: Str, to: Str, flow: Int = 1, holdup: F64 = 0.3) {
+  write_file("line.csv", "distance_m,elevation_m\n{points}\n")
+  var rows = "time_s,distance_m,holdup,velocity_m_s\n"
+  for time in [0, 36_000] {
+    rows += "{time},{from},{holdup},{flow}\n{time},{to},{holdup},{flow}\n"
+  }
+
+  write_file("flow.csv", rows)
+}
+
+fn refused_as_too_steep(change: Str) -> CommandResult {
+  refused(
+    "line.csv: the elevation changes by {change}, but distances must be in metres along the pipe"
+  )
+}
+
+test "a profile in kilometres that rises by more than its length is refused" with scenarios {
+  with_tool(() => {
+    write_inputs("0,-300\n40,-300\n40.3,-5", "0", "40300", flow: 2)
+    expect run_command("line.csv flow.csv {each(small, "")} --pig 0")
+      == refused_as_too_steep("295 m between 40 m and 40.3 m")
+    expect read_file_bytes("c.ppm") is none
+  })
+}
+
+test "the first segment that's too short is named, even if it falls" with scenarios {
+  with_tool(() => {
+    write_inputs("0,100\n100,100\n110,88.999\n120,500", "0", "120")
+    expect run_command("line.csv flow.csv {small}")
+      == refused_as_too_steep("11.001 m between 100 m and 110 m")
+    expect read_file_bytes("c.ppm") is none
+  })
+}
+
+test "a riser may rise 1 m more than its length, to the nearest millimetre" with scenarios {
+  with_tool(() => {
+    write_inputs("0,0\n100,0\n110,11", "0", "110")
+    expect run_command("line.csv flow.csv {small} --pig 0,slip=0,drive=110") == CommandResult {
+      stderr: "pig 1: launched at 0:00:00, with 0% slip and 110% drive\n  arrives at 0:01:50\n",
+    }
+
+    write_inputs("0,0\n100,0\n110,11.0004", "0", "110")
+    expect run_command("line.csv flow.csv {small} --pig 0,slip=0") == CommandResult {
+      stderr: """
+        pig 1: launched at 0:00:00, with 0% slip and 5% drive
+          stalls at 100 m from 0:01:40 to 10:00:00
+          is still in the line, at 100 m, when the simulation ends at 10:00:00
+
+        """,
+    }
+  })
+}
+
 test "the chart doesn't go over an input, or to a terminal" with scenarios {
   with_tool(() => {
     input = each("./line.csv", "flow.csv")
