@@ -10,6 +10,15 @@ pub type Profile { pub readonly stations: List<Station> }
   claim @stations.size >= 2
   claim every i in 1..@stations.size { @stations[i - 1].distance < @stations[i].distance }
   claim every station in @stations { station.distance <= @stations[@stations.size - 1].distance }
+  claim is_long_enough(@stations)
+
+// No segment is more than 1 m too short for its rise, or for its fall.
+spec fn is_long_enough(stations: [Station]) -> Bool {
+  every i in 1..stations.size {
+    length = stations[i].distance - stations[i - 1].distance
+    -length - 1000 <= stations[i].elevation - stations[i - 1].elevation <= length + 1000
+  }
+}
 
 data Row { distance_m: units.DistanceInMetres, elevation_m: units.ElevationInMetres }
 Row is csv.Csv
@@ -25,7 +34,8 @@ pub fn parse(text: Str) -> Profile {
 pub fn Profile.new(take stations: List<Station>) -> Profile {
   claim succeeds
     == (stations.size >= 2
-      and every i in 1..stations.size { stations[i - 1].distance < stations[i].distance })
+      and every i in 1..stations.size { stations[i - 1].distance < stations[i].distance }
+      and is_long_enough(stations))
   claim if succeeds { result.stations == stations }
 
   if stations.size < 2 {
