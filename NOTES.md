@@ -16,9 +16,9 @@
   elevations are rounded to the millimetre. So a steady 4.9% climb with a point every 0.25 m has
   segments of 5.2%, and stalls a pig that can climb 5%. With a point every kilometre, the pig passes.
   The slope could be taken over a least length, such as the pig's.
-- **Should a profile that doesn't fit be refused?** Here a segment may rise by more than its length,
-  and the grid may be any amount longer than the line. So a profile that's in kilometres by mistake
-  gives a wrong chart and report, with no warning.
+- **Should a profile that doesn't fit be refused?** Here the grid may be any amount longer than the
+  line. So a nearly level profile that's in kilometres by mistake gives a wrong chart and report,
+  with no warning.
 - **Should holdup show through a pig's path?** Here the path is solid, and about 5 pixels wide. So a
   thin slug that keeps pace with a pig is hidden, until the chart is drawn without that pig.
 
@@ -30,6 +30,8 @@
 4. Every distance and time lands on a pixel inside the picture.
 5. A pixel's holdup is held between none and full before it's colored.
 6. A pocket of liquid never vanishes from the chart for being smaller than a pixel.
+7. A profile with a segment that's more than 1 m too short for its rise or fall never gets a chart or
+   a pig's report.
 
 ## Other rules
 - Input is rounded to the nearest millimetre, microsecond and mm/s. Slip and drive take two decimal
@@ -45,6 +47,8 @@
 - A pig's number is on its path, clear of every stall, cross and other number. If the path has no
   room, the number is beside it. It's only covered if there's no room right across the plot.
 - A launch before the simulation's first time, or after its last, is refused.
+- A profile whose distances don't increase is refused for that, even if an earlier segment is too
+  short for its rise or fall.
 - The grid has to reach to within one of its steps of each end of the line. A sample beyond an
   end of the line counts as in the end pixel if it's within a pixel of that end, and none is nearer
   to it. Others beyond the ends have no pixel of their own.

@@ -32,6 +32,11 @@ Both are CSV with a header row. Other columns are ignored.
 
 Holdup is the liquid fraction, from 0 to 1. The velocity is that of the flow that drives the pig.
 
+Distances are in metres, though route surveys often give kilometres. A profile is refused if the
+elevation changes, up or down, between two neighbouring points by more than the distance between
+them plus 1 m. The metre allows for a vertical riser whose figures were rounded. The figures are
+compared after rounding to millimetres, and the first such segment is named.
+
 ## The pigs
 
 `--pig TIME[,slip=PERCENT][,drive=PERCENT]` launches a pig from the inlet. The time is on the
@@ -50,7 +55,9 @@ The proofs begin once the files have been read into numbers, and end before any 
 text is written.
 
 Proved of the input:
-- A profile is accepted just if it has two points or more at rising distances, and it keeps them.
+- A profile is accepted just if it has two points or more at rising distances, and no segment is
+  more than 1 m too short for its rise or fall. It keeps those points, and no chart or track is made
+  from any other profile. Which segment a refusal names is only tested.
 - A grid that's accepted has exactly the samples that it was given, each at the row and column of
   its own time and distance. That every full grid is accepted is only tested.
 

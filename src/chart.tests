@@ -422,9 +422,10 @@ test "every label is whole, for any distances, elevations and times" (
   taller: Extra,
 ) {
   (distances, heights) = (along.ends(100_000_000_000), up.ends(200_000_000_000))
+  highest = heights[0] + distances[1] - distances[0] + 1000  // Anything steeper is refused.
   line = Profile.new(List.filled_by(2, i => Station {
     distance: distances[i],
-    elevation: heights[i] - 100_000_000_000,
+    elevation: min(heights[i], highest) - 100_000_000_000,
   }))
 
   var samples = List<Sample>()

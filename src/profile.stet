@@ -3,6 +3,9 @@ import csv
 import ./records
 import ./units { BadInput, Distance, Elevation }
 
+// A vertical riser whose figures were rounded may seem to rise this much more than its length.
+const riser_allowance = units.mm_per_metre
+
 pub data Station { distance: Distance, elevation: Elevation }
 
 // Segment i runs from station i to station i + 1.
@@ -47,6 +50,16 @@ pub fn Profile.new(take stations: List<Station>) -> Profile {
       before = units.show_metres(stations[i - 1].distance)
       after = units.show_metres(stations[i].distance)
       fail BadInput { message: "distances must increase, but {after} comes after {before}" }
+    }
+  }
+
+  for i in 1..stations.size {
+    (from, to) = (stations[i - 1], stations[i])
+    change = (to.elevation - from.elevation).abs()
+    if change > to.distance - from.distance + riser_allowance {
+      segment = "between {units.show_metres(from.distance)} and {units.show_metres(to.distance)}"
+      fault = "the elevation changes by {units.show_metres(change)} {segment}"
+      fail BadInput { message: "{fault}, but distances must be in metres along the pipe" }
     }
   }
 

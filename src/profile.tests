@@ -26,3 +26,28 @@ test "what isn't a line is refused" {
   expect refusal("{header}0,0\n5,{each("nan", "inf", "1e9", "high", "")}\n")
     .starts_with("elevation_m: ")
 }
+
+test "points that are out of order are refused as such, wherever a segment is too short" {
+  expect refusal("{header}0,0\n5,90\n4,0\n") == "distances must increase, but 4 m comes after 5 m"
+}
+
+test "the largest change of elevation is refused, and named exactly" {
+  expect refusal("{header}0,1e8\n1e8,-1e8\n")
+    .starts_with("the elevation changes by 200000000 m between 0 m and 100000000 m,")
+}
+
+type Millimetres = Int where 0 <= it <= 5_000_000
+
+test "a vertical riser is accepted, when its figures are rounded to a metre or less" (
+  distance: Millimetres,
+  elevation: Millimetres,
+  extra: Millimetres,
+  is_falling: Bool,
+) {
+  (places, length) = (each(0..=3), 2000 + extra)
+  (foot, top) = (elevation, elevation + length)
+  (first, second) = if is_falling { (top, foot) } else { (foot, top) }
+  figures =
+    [distance, first, distance + length, second].map(mm => (F64(mm) / 1000).to_fixed(places))
+  expect refusal("{header}{figures[0]},{figures[1]}\n{figures[2]},{figures[3]}\n") == "accepted"
+}

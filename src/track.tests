@@ -72,7 +72,7 @@ test "steps of less than a millimetre add up" {
 }
 
 test "the longest line and time don't overflow" {
-  line = profile.parse("distance_m,elevation_m\n0,-1e8\n1e8,1e8\n")
+  line = profile.parse("distance_m,elevation_m\n0,-1e8\n1e8,1\n")
   flow = each(-1_000_000, 1, 1_000_000)
   grid = grid_of([[flow, flow], [flow, flow]], 1_000_000_000 * second, spacing: 100_000_000_000)
   track = follow(Pig { launch: 0, slip: 0, drive: 1_000_000 }, line, grid)
