@@ -199,6 +199,45 @@ test "a riser may rise 1 m more than its length, to the nearest millimetre" with
   })
 }
 
+fn length_warning(covered: Str, line: Str) -> Text {
+  "holdup: warning: the simulation covers {covered}, but the line only runs from {line}\n"
+}
+
+test "a level profile in kilometres is charted, with a warning after the reports" with scenarios {
+  with_tool(() => {
+    write_inputs("0,0\n40.35,0.5", "0", "40350", flow: 2)
+    expect run_command("line.csv flow.csv {small} --pig 0") == CommandResult {
+      stderr: "pig 1: launched at 0:00:00, with 5% slip and 5% drive\n  arrives at 0:00:21\n"
+        + length_warning("0 m to 40350 m", "0 m to 40.35 m"),
+    }
+
+    expect saved_chart().starts_with("P6\n640 400\n")
+  })
+}
+
+test "a simulation may span twice the line's length without a warning, and no more" with scenarios {
+  with_tool(() => {
+    write_inputs("1000,0\n2000,0", "500", "2500")
+    expect run_command("line.csv flow.csv {small} --pig 0,slip=0") == CommandResult {
+      stderr: "pig 1: launched at 0:00:00, with 0% slip and 5% drive\n  arrives at 0:16:40\n",
+    }
+
+    write_inputs("1000,0\n2000,0", "500", "2500.001")
+    expect run_command("line.csv flow.csv {small}")
+      == CommandResult { stderr: length_warning("500 m to 2500.001 m", "1000 m to 2000 m") }
+  })
+}
+
+test "the warning about the line's length comes before the one about holdup" with scenarios {
+  with_tool(() => {
+    write_inputs("0,0\n1000,0", "0", "3280.84", holdup: 30)
+    expect run_command("line.csv flow.csv {small}") == CommandResult {
+      stderr: length_warning("0 m to 3280.84 m", "0 m to 1000 m")
+        + "holdup: warning: holdup is outside 0 to 1 in 4 of 4 rows\n",
+    }
+  })
+}
+
 test "the chart doesn't go over an input, or to a terminal" with scenarios {
   with_tool(() => {
     input = each("./line.csv", "flow.csv")
