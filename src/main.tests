@@ -238,6 +238,60 @@ test "the warning about the line's length comes before the one about holdup" wit
   })
 }
 
+// These are in millimetres.
+type Length = Int where 1 <= it <= 10_000_000_000
+type Overhang = Int where 0 <= it <= 10_000_000_000
+
+fn in_metres(mm: Int) -> Text { "{mm}e-3" }
+
+test "a warning comes just if more of the simulation is off the line than on it" (
+  length: Length,
+  before: Overhang,
+  after: Overhang,
+  first: Overhang,
+  has_pig: Bool,
+) with scenarios {
+  with_tool(() => {
+    // Drawn overhangs seldom add up to the line's length, so try that too, and a millimetre more.
+    tie = max(length - before, 0)
+    beyond = each(after, tie, tie + 1)
+    (inlet, outlet) = (first + before, first + before + length)
+    points = "{in_metres(inlet)},0\n{in_metres(outlet)},0"
+    write_inputs(points, in_metres(first), in_metres(outlet + beyond))
+    ended = run_command("line.csv flow.csv {small} {if has_pig { "--pig 0" } else { "" }}")
+    expect ended.exit_code == 0 and saved_chart().starts_with("P6\n640 400\n")
+    expect ended.stderr.starts_with("pig 1: ") == has_pig
+    expect ended.stderr.count("holdup: warning: the simulation covers ")
+      == if before + beyond > length { 1 } else { 0 }
+  })
+}
+
+// A segment of a real line, in metres. Its gradient is in percent.
+type Segment { length: Metres, gradient: Gradient }
+type Metres = Int where 1 <= it <= 50_000
+type Gradient = Int where -100 <= it <= 100
+type Route = List<Segment> where 1 <= it.size <= 4
+
+test "no profile in kilometres gets an answer without a word" (inlet: Metres, route: Route)
+    with scenarios {
+  with_tool(() => {
+    var distance: Int = inlet, centimetres = 0, points = "{inlet}e-3,0"
+    for segment in route {
+      distance += segment.length
+      centimetres += segment.length * segment.gradient
+      points += "\n{distance}e-3,{centimetres}e-2"
+    }
+
+    write_inputs(points, "{inlet}", "{distance}")
+    ended = run_command("line.csv flow.csv {small} --pig 0")
+    if read_file_bytes("c.ppm") is none {
+      expect ended.exit_code == 2 and not ended.stderr.contains("pig 1")
+    } else {
+      expect ended.exit_code == 0 and ended.stderr.contains("but the line only runs from")
+    }
+  })
+}
+
 test "the chart doesn't go over an input, or to a terminal" with scenarios {
   with_tool(() => {
     input = each("./line.csv", "flow.csv")
