@@ -16,9 +16,6 @@
   elevations are rounded to the millimetre. So a steady 4.9% climb with a point every 0.25 m has
   segments of 5.2%, and stalls a pig that can climb 5%. With a point every kilometre, the pig passes.
   The slope could be taken over a least length, such as the pig's.
-- **Should a profile that doesn't fit be refused?** Here the grid may be any amount longer than the
-  line. So a nearly level profile that's in kilometres by mistake gives a wrong chart and report,
-  with no warning.
 - **Should holdup show through a pig's path?** Here the path is solid, and about 5 pixels wide. So a
   thin slug that keeps pace with a pig is hidden, until the chart is drawn without that pig.
 
@@ -57,6 +54,7 @@
 - Columns that aren't used may repeat a name, and needn't be UTF-8. A file is refused if it repeats a
   column that's used, is in UTF-16, or isn't valid CSV, as when a quote is in an unquoted cell.
 - Holdup outside 0 to 1 gets a warning. A cell that isn't a finite number is refused.
+- Warnings come after the pigs' reports, and the one about the line's length comes first.
 - So that the arithmetic stays exact, input is refused beyond 100,000 km, 1,000,000,000 s or
   1,000 m/s, or with a negative distance or time. Drive goes up to 10,000%.
 - The picture is from 640 by 400 to 10,000 by 10,000 pixels. Its lettering stays the same size.

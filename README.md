@@ -32,10 +32,18 @@ Both are CSV with a header row. Other columns are ignored.
 
 Holdup is the liquid fraction, from 0 to 1. The velocity is that of the flow that drives the pig.
 
-Distances are in metres, though route surveys often give kilometres. A profile is refused if the
-elevation changes, up or down, between two neighbouring points by more than the distance between
-them plus 1 m. The metre allows for a vertical riser whose figures were rounded. The figures are
-compared after rounding to millimetres, and the first such segment is named.
+Distances are in metres, though route surveys often give kilometres. Two checks look for that
+mistake, after rounding to millimetres:
+
+- A profile is refused if the elevation changes, up or down, between two neighbouring points by more
+  than the distance between them plus 1 m. The metre allows for a vertical riser whose figures were
+  rounded. The first such segment is named.
+- If the simulation's distances, from first to last, span more than twice the line's length, there's
+  a warning on standard error. The chart is still drawn, the pigs are reported and the exit code is
+  0, since you may be charting a part of a line.
+
+These checks can't catch every wrong unit. If both files of a level line are in kilometres, you get
+a wrong answer and no warning.
 
 ## The pigs
 
@@ -89,8 +97,8 @@ refuses an input or a terminal, with `-o` or without, is only tested.
 Checked at run time: that the frames, ticks, labels and color bar stay inside the picture, and that
 the bar only colors a holdup from 0 to 1.
 
-Only tested: reading the files and `--pig`, that the grid covers the line, the labels, the legend,
-that pigs' numbers and stalls can be seen among other pigs, the elevation strip, the PPM's bytes and
-the report's wording. Tracks are also compared with a stepped model, and the plot's pixels with a
-plain one, on uneven grids that are longer and shorter than the line. Nothing here has been
-compared with a real pig run.
+Only tested: reading the files and `--pig`, that the grid covers the line, the warning when it's over
+twice as long, the labels, the legend, that pigs' numbers and stalls can be seen among other pigs,
+the elevation strip, the PPM's bytes and the report's wording. Tracks are also compared with a
+stepped model, and the plot's pixels with a plain one, on uneven grids that are longer and shorter
+than the line. Nothing here has been compared with a real pig run.

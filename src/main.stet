@@ -66,6 +66,7 @@ fn run(options: Options) {
   ppm = chart.draw(line, grid, tracks, options.width, options.height).to_ppm()
   io.save_or_print(out, add => add(ppm))
   for i, followed in tracks { io.print_error(report.describe(i + 1, followed)) }
+  if grid.length_warning(line) is some(warning) { io.print_error("holdup: warning: {warning}") }
 
   // A few are a solver's overshoot, but a lot may mean that the file is in percent.
   strays = grid.samples.count(sample => sample.holdup < 0 or sample.holdup > 1)

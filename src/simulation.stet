@@ -66,6 +66,15 @@ pub fn parse(text: Str, line: Profile) -> Grid {
   grid
 }
 
+// Charting a part of a line is a fair use, but a much shorter profile may be in kilometres.
+pub fn Grid.length_warning(self, line: Profile) -> Text? {
+  if @distances.last() - @distances.first() <= 2 * (line.end() - line.start()) { return none }
+
+  sampled = show_span(@distances.first(), @distances.last())
+  whole = show_span(line.start(), line.end())
+  "the simulation covers {sampled}, but the line only runs from {whole}"
+}
+
 // Takes one sample for each pair of a time and a distance, in any order.
 pub fn Grid.new(take samples: List<Sample>) -> Grid {
   claim if succeeds { is_permutation(result.samples, old samples) }
