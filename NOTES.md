@@ -1,24 +1,5 @@
 # Notes
 
-## Open questions about the spec
-- **What if the flow stops or reverses where the line doesn't climb?** The spec can't all hold
-  there: a pig that moves outruns the flow, and one that waits pauses off a climb. So the pig's path
-  ends at that point, and the chart and the report say so. On a climb the pig stalls and waits, and
-  reverse flow counts as no flow. One sample of zero is enough to end a path. Should a pig wait out
-  a shut-in anywhere instead?
-- **Is slip a speed, or a share of the flow?** Here it's a share, below 100%. A fixed speed would
-  stop a pig on level ground whenever the flow fell below it, which the spec rules out.
-- **How does drive depend on the flow?** The spec doesn't say. Here the steepest gradient that a pig
-  can climb grows with the square of the flow velocity, as the pressure drop across a bypass does.
-- **Where does the flow velocity come from?** The spec only names holdup as an input. Here the
-  simulation gives a velocity beside each holdup.
-- **Should a finely surveyed profile be smoothed?** Here each segment counts, however short, and
-  elevations are rounded to the millimetre. So a steady 4.9% climb with a point every 0.25 m has
-  segments of 5.2%, and stalls a pig that can climb 5%. With a point every kilometre, the pig passes.
-  The slope could be taken over a least length, such as the pig's.
-- **Should holdup show through a pig's path?** Here the path is solid, and about 5 pixels wide. So a
-  thin slug that keeps pace with a pig is hidden, until the chart is drawn without that pig.
-
 ## Rules that must always hold
 1. A pig never moves backwards, and never passes the end of the line. Its position is in whole
    millimetres.
@@ -31,6 +12,13 @@
    a pig's report.
 
 ## Other rules
+- Slip is a share of the flow, below 100%, and not a speed.
+- The steepest gradient that a pig can climb grows with the square of the flow velocity.
+- The flow velocity comes from the simulation's column, beside each holdup.
+- Where there's no forward flow and no climb, the pig's path ends at a cross, even for one sample,
+  and the report says so. On a climb the pig stalls and waits. Reverse flow counts as no flow.
+- Each segment of the profile counts, however short. Slopes aren't smoothed.
+- A pig's path is solid, and about 5 pixels wide. Holdup doesn't show through it.
 - Input is rounded to the nearest millimetre, microsecond and mm/s. Slip and drive take two decimal
   places.
 - A pig's speed is rounded up to a whole mm/s, and the time at which it enters a new segment or cell

@@ -55,7 +55,16 @@ simulation's clock, in seconds or as in `1h30m`. Slip and drive are both 5 unles
 - **Drive** is the steepest gradient (rise over length of pipe) that the pig can climb in a flow of
   1 m/s. It grows with the square of the flow, so 5% drive climbs 20% at 2 m/s. On anything steeper
   the pig stalls until the flow rises enough. Stalls, and the climbs that cause them, are red.
-- If the flow stops or reverses where the line doesn't climb, the pig's path ends at a cross.
+- If the flow stops or reverses where the line doesn't climb, the pig's path ends at a cross, even
+  if that's for just one sample.
+
+Each segment of the profile counts, however short, so rounding or noise in a very fine survey can
+stall a pig. Elevations are rounded to the millimetre, which gives a steady 4.9% climb with a point
+every 0.25 m some segments of 5.2%. Those stall a pig that can climb 5%. With a point every
+kilometre, the same pig passes.
+
+A pig's path is solid, so it can hide a thin slug that keeps pace with the pig. Chart without that
+pig to see what its path covers.
 
 ## What's proved, and what's tested
 

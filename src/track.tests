@@ -65,6 +65,18 @@ test "a track ends where the flow stops off a climb" {
   expect track.ending == :no_flow
 }
 
+test "rounding in a fine survey of a 4.9% climb stalls a pig that can climb 5%" {
+  grid = grid_of([[1000, 1000], [1000, 1000]], 5000 * second, spacing: 4_000_000)
+  (metres_apart, ending) = each((0.25, Ending.out_of_time), (1000.0, Ending.arrived))
+  var survey = "distance_m,elevation_m\n"
+  for i in 0..=4 {
+    survey += "{F64(i) * metres_apart},{F64(i) * metres_apart * 0.049}\n"
+  }
+
+  expect follow(Pig { launch: 0, slip: 0, drive: 500 }, profile.parse(survey), grid).ending
+    == ending
+}
+
 test "steps of less than a millimetre add up" {
   grid = grid_of(List.filled_by(1001, _ => [50, 50]), second / 100)
   track = follow(Pig { launch: 0, slip: 0 }, line_of([0, 0]), grid)
