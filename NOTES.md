@@ -10,6 +10,9 @@
 6. A pocket of liquid never vanishes from the chart for being smaller than a pixel.
 7. A profile with a segment that's more than 1 m too short for its rise or fall never gets a chart or
    a pig's report.
+8. A launch that's called clear arrives without a stall, and never comes closer than the gap to a
+   fixed pig.
+9. With its least drive a launch arrives without a stall, and with any less it doesn't.
 
 ## Other rules
 - Slip is a share of the flow, below 100%, and not a speed.
@@ -49,3 +52,19 @@
 - Each axis has at least two numbers, and the left margin widens so that a long one isn't cut off.
 - The chart is never written over an input, or to a terminal, whether by `-o` or by standard output.
   With `-o`, any character device but /dev/null counts as a terminal.
+- A time that's written as reports print it has whole hours, and then two digits each for minutes and
+  seconds, both below 60. One with units, as in `1h30m`, is rounded down to a microsecond.
+- A plan's first time comes before its settings. Its step is a time like any other, so it goes up to
+  1,000,000,000 s. Its gap is a bare number, which is rounded before its limits are checked.
+- Pigs are compared at every microsecond, and travel of less than a millimetre counts. Pigs that are
+  exactly the gap apart don't meet, but rounding a time up can bring such a pair a hair closer, and
+  then they do.
+- A trial that ends at a cross stays there for the meeting check, just as a fixed pig does.
+- A trial's `end_m` is as the profile measures it, and not from the inlet.
+- A window's times are printed to the nearest second, as in a pig's report. The table's are exact.
+- A window is a green bar between the time axis and its numbers, at least 3 pixels tall. The legend
+  only explains the bar if there is one.
+- The table is never written to an input or to the chart's file, even if that's /dev/null. It may go
+  to a terminal, even one that an input is read from.
+- The chart is written first, then the table, and then the reports. If one of the first two can't be
+  written, nothing after it is.
