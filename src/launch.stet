@@ -41,7 +41,21 @@ pub fn parse(text: Str, times: Axis) -> Pig {
 // A bare number is in seconds, as it is in the simulation's file.
 fn parse_time(text: Str) -> Time? {
   if text.to_float() is some(seconds) { return units.time(try units.TimeInSeconds.of(seconds)) }
+  if text.has(':') { return parse_clock(text) }
   Time.of((try time.parse_duration(text)).micros())
+}
+
+// Reads a time as reports print it, as in 1:30:00.
+fn parse_clock(text: Str) -> Time? {
+  [hours, minutes, seconds] = text.split(':').list() else return none
+  whole_hours = i128(try hours.parse_digits(10))
+  total = (whole_hours * 60 + (try parse_sixtieths(minutes))) * 60 + (try parse_sixtieths(seconds))
+  Time.of(total * units.micros_per_second)
+}
+
+fn parse_sixtieths(text: Str) -> Int? {
+  number = try text.parse_digits(10)
+  if text.size == 2 and number < 60 { number } else { none }
 }
 
 fn parse_slip(text: Str) -> Slip? { Slip.of((try Percent.read(text.trim_suffix("%"))).units) }
