@@ -9,7 +9,7 @@ import ./track_rules as rules
 import ./units { Distance, Time, Velocity }
 
 // A millimetre a second, for a microsecond, is a nanometre.
-const nm_per_mm = 1_000_000
+pub const nm_per_mm = 1_000_000
 
 // Nanometres toward the next millimetre. If each leg dropped these, a slow pig on a grid with short
 // time steps would never move.
@@ -17,9 +17,13 @@ pub type Carry = Int where 0 <= it < nm_per_mm
 
 pub data Point { time: Time, position: Distance, carry: Carry = 0 }
 
+pub fn Point.nanometres(self) -> Int { @position * nm_per_mm + @carry }
+
 // A segment of the profile, and a cell of the grid.
 pub data Place { segment: Size, row: Size, column: Size }
-pub data Leg { from: Point, to: Point, place: Place, is_stalled: Bool }
+
+// The pig keeps this speed throughout, but may cover less in the leg's last microsecond.
+pub data Leg { from: Point, to: Point, place: Place, speed: Velocity, is_stalled: Bool }
 
 pub type Ending =
   | arrived
@@ -133,12 +137,13 @@ fn next_leg(pig: Pig, line: Profile, grid: Grid, from: Point) -> Leg? {
   flow = grid.at(place.row, place.column).velocity
   deadline = grid.times.cell_end(place.row, grid.times.last())
   if pig.stalls(behind, ahead, flow) {
-    return Leg { from, to: Point { ..from, time: deadline }, place, is_stalled: true }
+    return Leg { from, to: Point { ..from, time: deadline }, place, speed: 0, is_stalled: true }
   }
 
   if flow <= 0 { return none }
   goal = grid.distances.cell_end(place.column, ahead.distance)
-  Leg { from, to: advance(from, pig.speed(flow), goal, deadline), place, is_stalled: false }
+  speed = pig.speed(flow)
+  Leg { from, to: advance(from, speed, goal, deadline), place, speed, is_stalled: false }
 }
 
 // Moves until the goal or the deadline, whichever comes first. The time is rounded up, so that

@@ -1,27 +1,4 @@
-import ./profile { Station }
-import ./simulation { Sample }
-
-const second = 1_000_000
-
-// Stations are a kilometre apart, and elevations are in metres.
-fn line_of(elevations: [Int]) -> Profile {
-  Profile.new(List.filled_by(elevations.size, i => Station {
-    distance: i * 1_000_000,
-    elevation: elevations[i] * 1000,
-  }))
-}
-
-// Takes a row of velocities for each time. Columns are `spacing` apart, and rows `step` apart.
-fn grid_of(rows: [List<Int>], step: Int, spacing: Int = 1_000_000) -> Grid {
-  var samples = List<Sample>()
-  for row, velocities in rows {
-    for column, velocity in velocities {
-      samples.push(Sample { time: row * step, distance: column * spacing, holdup: 0, velocity })
-    }
-  }
-
-  Grid.new(samples)
-}
+import ./fixtures { grid_of, line_of, second }
 
 fn corners(track: Track) -> List<(Int, Int)> {
   track.legs.map(leg => (leg.to.time / second, leg.to.position / 1000))

@@ -1,0 +1,25 @@
+// Small lines and simulations, for the tests of several modules.
+import ./profile { Profile, Station }
+import ./simulation { Grid, Sample }
+
+pub const second = 1_000_000
+
+// Stations are a kilometre apart, and elevations are in metres.
+pub fn line_of(elevations: [Int]) -> Profile {
+  Profile.new(List.filled_by(elevations.size, i => Station {
+    distance: i * 1_000_000,
+    elevation: elevations[i] * 1000,
+  }))
+}
+
+// Takes a row of velocities for each time. Columns are `spacing` apart, and rows `step` apart.
+pub fn grid_of(rows: [List<Int>], step: Int, spacing: Int = 1_000_000) -> Grid {
+  var samples = List<Sample>()
+  for row, velocities in rows {
+    for column, velocity in velocities {
+      samples.push(Sample { time: row * step, distance: column * spacing, holdup: 0, velocity })
+    }
+  }
+
+  Grid.new(samples)
+}
