@@ -9,7 +9,8 @@ pub const whole = 10_000
 pub type Slip = Int where 0 <= it < whole
 
 // The steepest gradient that the pig can climb in a flow of 1 m/s.
-pub type Drive = Int where 0 <= it <= 100 * whole
+pub type Drive = Int where 0 <= it <= max_drive
+pub const max_drive = 100 * whole
 
 pub data Pig { launch: Time, slip: Slip = 500, drive: Drive = 500 }
 
@@ -29,4 +30,14 @@ pub fn Pig.stalls(self, from: Station, to: Station, flow: Velocity) -> Bool {
   run: i128 = to.distance - from.distance
   push: i128 = max(flow, 0)
   rise > 0 and rise * whole * 1000 * 1000 > run * @drive * push * push
+}
+
+// The least drive that doesn't stall a pig here, which may be more than is allowed.
+pub fn drive_needed(from: Station, to: Station, flow: Velocity) -> i128 {
+  require from.distance < to.distance and flow > 0
+
+  rise: i128 = to.elevation - from.elevation
+  if rise <= 0 { return 0 }
+  run: i128 = to.distance - from.distance
+  (rise * whole * 1000 * 1000 - 1) / (run * flow * flow) + 1  // This rounds up.
 }

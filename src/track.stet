@@ -41,6 +41,8 @@ pub type Track {
   claim rules.is_unbroken(@start, @legs, @end)
   claim every leg in @legs { rules.is_truly_marked(leg) }
 
+pub fn Track.has_stalled(self) -> Bool { @legs.any(leg => leg.is_stalled) }
+
 pub data Stall { from: Point, to: Point }
 
 // A stall that lasts for several rows of the grid counts as one.
