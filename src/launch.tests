@@ -37,3 +37,60 @@ test "a pig that can't be launched is refused" {
   expect why(each("1h,", "1h,mass=3", "1h,slip=1,slip=2", "1h,drive=1,drive=2"))
     .starts_with("only slip=PERCENT and")
 }
+
+fn plan_of(text: Str) -> Plan {
+  parse_plan(text, Axis.of([60_000_000, 7_200_000_000]) else panic("they increase"))
+}
+
+fn why_not(text: Str) -> Text {
+  _ = plan_of(text) catch e { return e.message.trim_prefix("--plan {text}: ") }
+  "accepted"
+}
+
+test "a plan has a pig's defaults, and a gap of 100 m" {
+  expect plan_of("60,until=2h,every=0:01:30")
+    == Plan { first: read("60"), until: 7_200_000_000, step: 90_000_000, gap: 100_000 }
+}
+
+test "a plan's settings come in any order" {
+  expect plan_of("1:00:00, gap=2.5,drive=7%,every=0.25,slip=1,until=1:00:01")
+    == Plan { first: read("1h,slip=1,drive=7"), until: 3_601_000_000, step: 250_000, gap: 2500 }
+}
+
+test "a plan goes up to its limits, once it's rounded" {
+  expect plan_of("60,until=60,every=0.0000006").step == 1
+  expect plan_of("60,until=2h,every=1e9").trial_count() == 1
+  expect plan_of("60,until={each("5059.5", "5059.999999")},every=0.5").trial_count() == 10_000
+  expect plan_of("60,until=60,every=1,gap=0.9996").gap == 1000
+  expect plan_of("60,until=60,every=1,gap=100000000.0004").gap == 100_000_000_000
+}
+
+test "a plan with a missing, repeated or unknown setting is refused" {
+  expect why_not("60,every=1") == "until=TIME is missing"
+  expect why_not("60,until=90") == "every=TIME is missing"
+  for text in ["", "until=90,every=1", "60,until=,every=1"] {
+    expect why_not(text) == "expected a time, such as 90s or 1h30m"
+  }
+
+  extra = each("until=90", "every=1", "slip=1", "drive=1", "gap=1", "mass=3", "gap", "90", "")
+  expect why_not("60,until=90,every=1,slip=1,drive=1,gap=1,{extra}").starts_with("only until=, ")
+}
+
+test "a plan that's out of range is refused" {
+  for text in ["59.9,until=90,every=1", "60,until=2:00:01,every=1h", "3h,until=4h,every=1"] {
+    expect why_not(text) == "the simulation only runs from 60 s to 7200 s"
+  }
+
+  expect why_not("90,until=89.999999,every=1") == "until is before the first time"
+  expect why_not("60,until=5060,every=0.5") == "that's 10,001 trials, and the most is 10,000"
+  for step in ["0", "0.0000004", "400ns", "-1", "-5m", "0:00:00", "nan", "2e9"] {
+    expect why_not("60,until=60,every={step}").starts_with("every is a time from 0.000001 s")
+  }
+
+  for gap in ["0.9994", "0", "-5", "100000000.001", "1e300", "inf", "nan", "", "1km"] {
+    expect why_not("60,until=60,every=1,gap={gap}").starts_with("gap is a number of metres")
+  }
+
+  expect why_not("60,until=60,every=1,slip=100").starts_with("slip is a percentage")
+  expect why_not("60,until=60,every=1,drive=-1").starts_with("drive is a percentage")
+}

@@ -1,0 +1,15 @@
+// Tries a run of launches.
+import ./meeting { Gap }
+import ./pig { Pig }
+import ./units { Time }
+
+pub const max_trials = 10_000
+pub const usual_gap: Gap = 100 * units.mm_per_metre
+
+// Microseconds from one launch to the next.
+pub type Step = Time where it > 0
+
+// Each trial is of the first pig, launched a step later than the last, up to and including `until`.
+pub data Plan { first: Pig, until: Time, step: Step, gap: Gap } where first.launch <= until
+
+pub fn Plan.trial_count(self) -> Int { (@until - @first.launch) / @step + 1 }
