@@ -1,6 +1,10 @@
 // Tries a run of launches.
 import ./meeting { Gap }
 import ./pig { Pig }
+import ./profile { Profile }
+import ./simulation { Grid }
+import ./track { Track }
+import ./trial { Trial }
 import ./units { Time }
 
 pub const max_trials = 10_000
@@ -13,3 +17,11 @@ pub type Step = Time where it > 0
 pub data Plan { first: Pig, until: Time, step: Step, gap: Gap } where first.launch <= until
 
 pub fn Plan.trial_count(self) -> Int { (@until - @first.launch) / @step + 1 }
+
+pub fn Plan.run(self, fixed: [Track], line: Profile, grid: Grid) -> List<Trial> {
+  require grid.times.first() <= @first.launch and @until <= grid.times.last()
+
+  List.filled_by(@trial_count(), i => {
+    trial.run(Pig { ..@first, launch: @first.launch + i * @step }, fixed, @gap, line, grid)
+  })
+}

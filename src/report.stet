@@ -1,5 +1,6 @@
-// Says in words what happened to each pig, with the figures that a chart can't be read to.
+// Says what happened to each pig and each trial, with the figures that a chart can't be read to.
 import ./track { Track }
+import ./trial { Trial }
 import ./units { Percent, show_metres }
 
 pub fn describe(number: Int, track: Track) -> Text {
@@ -19,13 +20,36 @@ pub fn describe(number: Int, track: Track) -> Text {
   }
 }
 
-fn show_percent(hundredths: Int) -> Text {
-  "{Percent.units(hundredths).text().without_trailing_zeros()}%"
+// No cell needs quotes.
+pub fn table_of(trials: [Trial]) -> Text {
+  var text = "launch_s,result,end_s,end_m,stalled_s,meets_pig,least_drive\n"
+  for tried in trials {
+    cells: List<Text> = [
+      units.as_seconds(tried.pig.launch),
+      tried.outcome.name,
+      "{nearest_second(tried.end.time)}",
+      units.as_metres(tried.end.position),
+      "{nearest_second(tried.stalled_micros)}",
+      if tried.first_met is some(index) { "{index + 1}" } else { "" },
+      if tried.least_drive is some(drive) { as_percent(drive) } else { "" },
+    ]
+
+    text += "{cells.join(",")}\n"
+  }
+
+  text
+}
+
+fn as_percent(hundredths: Int) -> Text { Percent.units(hundredths).text().without_trailing_zeros() }
+fn show_percent(hundredths: Int) -> Text { "{as_percent(hundredths)}%" }
+
+fn nearest_second(micros: Int) -> Int {
+  (micros + units.micros_per_second / 2) / units.micros_per_second
 }
 
 // Hours, minutes and seconds, to the nearest second.
 fn clock(time: units.Time) -> Text {
-  seconds = (time + units.micros_per_second / 2) / units.micros_per_second
+  seconds = nearest_second(time)
   "{seconds / 3600}:{(seconds / 60 % 60).zero_pad(2)}:{(seconds % 60).zero_pad(2)}"
 }
 

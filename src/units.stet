@@ -49,11 +49,12 @@ pub fn velocity(speed: MetresPerSecond) -> Velocity {
   Velocity.of(to_whole(speed, mm_per_metre)) else panic("it's in range")
 }
 
-pub fn show_seconds(micros: Int) -> Text {
-  "{Millionths.units(micros).text().without_trailing_zeros()} s"
-}
+// These are exact, and have no trailing zeros.
+pub fn as_seconds(micros: Int) -> Text { Millionths.units(micros).text().without_trailing_zeros() }
+pub fn as_metres(mm: Int) -> Text { Thousandths.units(mm).text().without_trailing_zeros() }
 
-pub fn show_metres(mm: Int) -> Text { "{Thousandths.units(mm).text().without_trailing_zeros()} m" }
+pub fn show_seconds(micros: Int) -> Text { "{as_seconds(micros)} s" }
+pub fn show_metres(mm: Int) -> Text { "{as_metres(mm)} m" }
 
 expect distance(2.3) == 2300
 expect distance(0.0004) == 0
