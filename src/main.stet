@@ -1,9 +1,11 @@
 import cli
 import io
 import system
+import ./axis { Axis }
 import ./chart
 import ./launch
 import ./layout
+import ./plan { Plan }
 import ./profile
 import ./records
 import ./report
@@ -16,18 +18,31 @@ data Options {
   profile: cli.File,            // CSV with distance_m and elevation_m
   simulation: cli.File,         // CSV with time_s, distance_m, holdup and velocity_m_s
   pigs: List<Text>,             // launch a pig, as in 30m or 1h,slip=8,drive=2.5
+  plans: List<Text>,            // print a table of launches, as in 0,until=2h,every=10m,gap=500
   out: cli.File?,               // where to save the chart, in place of standard output
   width: layout.Width = 1200,   // in pixels
   height: layout.Height = 800,  // in pixels
 }
 
 Options is cli.Cli {
-  profile as "PROFILE", simulation as "SIMULATION", pigs as "-p --pig TIME", out as "-o --out FILE"
+  profile as "PROFILE",
+  simulation as "SIMULATION",
+  pigs as "-p --pig TIME",
+  plans as "--plan TIMES",
+  out as "-o --out FILE"
 }
+
+type LostTable { cause: io.Error }
 
 fn load<T: Owned>(file: cli.File, parse: fn(Str) -> T fails BadInput) -> T {
   bytes = io.read(file.path()) catch e { fail BadInput { message: e.unquoted() } }
   parse(records.text_of(bytes)) catch e { fail BadInput { message: "{file.text()}: {e.message}" } }
+}
+
+// The option is a list, or a second use of it would silently replace the first.
+fn read_plan(plans: [Text], times: Axis) -> Plan? {
+  if plans.size > 1 { fail BadInput { message: "--plan can only be given once" } }
+  launch.parse_plan(try plans.first(), times)
 }
 
 // The chart goes to `out`, or else to standard output. Either may lead to an input or a terminal.
@@ -53,18 +68,45 @@ fn check_destination(out: Path?, options: Options) {
   }
 }
 
+// The table goes to standard output. A terminal loses nothing, even if an input was typed there.
+fn check_table_destination(out: Path?, options: Options) {
+  if Terminal.is_terminal(:output) { return }
+  for input in [options.profile, options.simulation] {
+    if io.is_same_file("/dev/stdout", input.path()) {
+      fail BadInput { message: "{input.text()} is an input, and the table would be written to it" }
+    }
+  }
+
+  if out is some(chart_file) and io.is_same_file("/dev/stdout", chart_file) {
+    fail BadInput { message: "the table and the chart would go to the same file" }
+  }
+}
+
 fn run(options: Options) {
   claim before io.save_or_print(target, _) { check_destination(target, _) returned _ }
-  claim never uses Stdout except [io.save_or_print]
+  claim before io.write_stdout(_) { check_table_destination returned _ }
+  claim never uses Stdout except [io.save_or_print, io.write_stdout]
   claim never uses files except [io.read, io.stat, io.is_same_file, io.save_or_print]
 
   line = load(options.profile, profile.parse)
   grid = load(options.simulation, text => simulation.parse(text, line))
   tracks = options.pigs.map(pig => track.follow(launch.parse(pig, grid.times), line, grid))
+  wanted = read_plan(options.plans, grid.times)
   out = options.out?.path()
-  check_destination(out, options)
-  ppm = chart.draw(line, grid, tracks, options.width, options.height).to_ppm()
-  io.save_or_print(out, add => add(ppm))
+  has_chart = wanted is none or out is not none
+  if has_chart { check_destination(out, options) }
+  if wanted is not none { check_table_destination(out, options) }
+
+  trials = wanted?.run(tracks, line, grid)
+  if has_chart {
+    ppm = chart.draw(line, grid, tracks, options.width, options.height).to_ppm()
+    io.save_or_print(out, add => add(ppm))
+  }
+
+  if trials is some(rows) {
+    io.write_stdout(report.table_of(rows)) catch cause { fail LostTable { cause } }
+  }
+
   for i, followed in tracks { io.print_error(report.describe(i + 1, followed)) }
   if grid.length_warning(line) is some(warning) { io.print_error("holdup: warning: {warning}") }
 
@@ -83,6 +125,7 @@ fn main() -> u8 {
     return match e {
       BadInput(bad) => io.report(2, "holdup: {system.unquoted_line(bad.message)}")
       io.Error(cause) => io.report(1, "holdup: can't write the chart: {cause}")
+      LostTable(lost) => io.report(1, "holdup: can't write the table: {lost.cause}")
     }
   }
 

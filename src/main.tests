@@ -387,3 +387,129 @@ test "a file in UTF-16 is refused as such" with scenarios {
     expect run_command("x flow.csv {small}") == refused("x: it isn't UTF-8 text")
   })
 }
+
+const level = "0,0\n2000,0"
+
+// Writes a profile of these points, and a flow for each time that's the same all along the line.
+fn write_flows(points: Str, flows: [(Int, Int)], length: Int = 2000) {
+  write_file("line.csv", "distance_m,elevation_m\n{points}\n")
+  var rows = "time_s,distance_m,holdup,velocity_m_s\n"
+  for (time, flow) in flows { rows += "{time},0,0.3,{flow}\n{time},{length},0.3,{flow}\n" }
+  write_file("flow.csv", rows)
+}
+
+fn table_with(rows: Str) -> Text {
+  "launch_s,result,end_s,end_m,stalled_s,meets_pig,least_drive\n{rows}\n"
+}
+
+test "a plan says which launches stall, and the drive that each needs" with scenarios {
+  with_tool(() => {
+    write_flows("0,0\n1000,0\n1100,10\n2000,10", [(0, 1), (3000, 2), (6000, 2)])
+    ended = run_command("line.csv flow.csv --plan 0,until=25m,every=250,slip=0 {small}")
+    expect ended.exit_code == 0 and saved_chart().starts_with("P6\n640 400\n")
+    expect ended.stdout == table_with("""
+      0,stalls,2000,2000,500,,10
+      250,stalls,2000,2000,250,,10
+      500,clear,2000,2000,0,,2.5
+      750,clear,2125,2000,0,,2.5
+      1000,clear,2250,2000,0,,2.5
+      1250,clear,2375,2000,0,,2.5
+      1500,clear,2500,2000,0,,2.5
+      """)
+  })
+}
+
+test "a launch that's exactly the gap from a fixed pig is clear" with scenarios {
+  with_tool(() => {
+    write_flows(level, [(0, 1), (10_000, 1)])
+    ended =
+      run_command("line.csv flow.csv --pig 0:16:40,slip=0 --plan 800,slip=0,every=100,until=1299")
+    expect ended.exit_code == 0
+    expect ended.stdout == table_with("""
+      800,clear,2800,2000,0,,0
+      900,clear,2900,2000,0,,0
+      1000,meets,3000,2000,0,1,0
+      1100,clear,3100,2000,0,,0
+      1200,clear,3200,2000,0,,0
+      """)
+  })
+}
+
+test "a launch that would catch a slower pig meets it" with scenarios {
+  with_tool(() => {
+    write_flows(level, [(0, 1), (10_000, 1)])
+    pigs = "--pig 0,slip=50 --pig 1000,slip=0"
+    ended = run_command("line.csv flow.csv {pigs} --plan 1000,until=2010,every=252.5,slip=0,gap=10")
+    expect ended.exit_code == 0
+    expect ended.stdout == table_with("""
+      1000,meets,3000,2000,0,1,0
+      1252.5,meets,3253,2000,0,1,0
+      1505,meets,3505,2000,0,1,0
+      1757.5,meets,3758,2000,0,1,0
+      2010,clear,4010,2000,0,,0
+      """)
+  })
+}
+
+const shut_in: List<(Int, Int)> = [(0, 1), (1000, 0), (2000, 1), (5000, 1)]
+
+test "a launch may lose its flow, or run out of time" with scenarios {
+  with_tool(() => {
+    write_flows(level, shut_in)
+    ended = run_command("line.csv flow.csv --plan 0,until=5000,every=1000,slip=0")
+    expect ended.exit_code == 0
+    expect ended.stdout == table_with("""
+      0,no_flow,500,500,0,,
+      1000,no_flow,1000,0,0,,
+      2000,clear,4000,2000,0,,0
+      3000,clear,5000,2000,0,,0
+      4000,unfinished,5000,1000,0,,
+      5000,unfinished,5000,0,0,,
+      """)
+  })
+}
+
+test "a fixed pig at a cross is in the way of later launches" with scenarios {
+  with_tool(() => {
+    write_flows(level, shut_in)
+    ended = run_command("line.csv flow.csv --pig 0,slip=0 --plan 1000,until=3000,every=1000,slip=0")
+    expect ended.exit_code == 0
+    expect ended.stdout == table_with("""
+      1000,no_flow,1000,0,0,,
+      2000,meets,4000,2000,0,1,0
+      3000,meets,5000,2000,0,1,0
+      """)
+  })
+}
+
+test "a launch with a hundredth too little drive never arrives" with scenarios {
+  with_tool(() => {
+    write_flows("0,0\n570,0\n870,100", [(0, 3), (7200, 3)], length: 870)
+    ended = run_command("line.csv flow.csv --plan 0:00:30,until=1:00:00,every=0:30:00,drive=3.7")
+    expect ended.exit_code == 0
+    expect ended.stdout
+      == table_with("30,unfinished,7200,570,6970,,3.71\n1830,unfinished,7200,570,5170,,3.71")
+  })
+}
+
+test "a plan that's refused gets no table and no chart" with scenarios {
+  with_tool(() => {
+    write_flows(level, [(0, 1), (10_000, 1)])
+    expect run_command("line.csv flow.csv {small} --plan 0,until=10000,every=1")
+      == refused("--plan 0,until=10000,every=1: that's 10,001 trials, and the most is 10,000")
+    good = "--plan 0,until=1000,every=500"
+    expect run_command("line.csv flow.csv {small} {good} {good}")
+      == refused("--plan can only be given once")
+    expect run_command("line.csv flow.csv {good} -o flow.csv")
+      == refused("flow.csv is an input, and the chart would replace it")
+    expect read_file_bytes("c.ppm") is none
+  })
+}
+
+test "a chart that can't be saved gets no table" with scenarios {
+  with_tool(() => {
+    ended = run_command("line.csv flow.csv --plan 0,until=0,every=1 {small}/c.ppm")
+    expect ended.exit_code == 1 and ended.stderr.starts_with("holdup: can't write the chart: ")
+    expect ended.stdout == ""
+  })
+}
