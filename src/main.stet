@@ -90,24 +90,26 @@ fn run(options: Options) {
 
   line = load(options.profile, profile.parse)
   grid = load(options.simulation, text => simulation.parse(text, line))
-  tracks = options.pigs.map(pig => track.follow(launch.parse(pig, grid.times), line, grid))
+  var tracks = options.pigs.map(pig => track.follow(launch.parse(pig, grid.times), line, grid))
   wanted = read_plan(options.plans, grid.times)
   out = options.out?.path()
   has_chart = wanted is none or out is not none
   if has_chart { check_destination(out, options) }
   if wanted is not none { check_table_destination(out, options) }
 
-  trials = wanted?.run(tracks, line, grid)
+  findings = wanted?.run(tracks, line, grid)
+  if findings?.chosen is some(pig) { tracks.push(track.follow(pig, line, grid)) }
   if has_chart {
     ppm = chart.draw(line, grid, tracks, options.width, options.height).to_ppm()
     io.save_or_print(out, add => add(ppm))
   }
 
-  if trials is some(rows) {
-    io.write_stdout(report.table_of(rows)) catch cause { fail LostTable { cause } }
+  if findings is some(found) {
+    io.write_stdout(report.table_of(found.trials)) catch cause { fail LostTable { cause } }
   }
 
   for i, followed in tracks { io.print_error(report.describe(i + 1, followed)) }
+  if findings is some(found) { io.print_error(report.describe_windows(found.windows)) }
   if grid.length_warning(line) is some(warning) { io.print_error("holdup: warning: {warning}") }
 
   // A few are a solver's overshoot, but a lot may mean that the file is in percent.

@@ -416,6 +416,12 @@ test "a plan says which launches stall, and the drive that each needs" with scen
       1250,clear,2375,2000,0,,2.5
       1500,clear,2500,2000,0,,2.5
       """)
+    expect ended.stderr == """
+      pig 1: launched at 0:16:40, with 0% slip and 5% drive
+        arrives at 0:37:30
+      plan: clear from 0:08:20 to 0:25:00
+
+      """
   })
 }
 
@@ -432,6 +438,15 @@ test "a launch that's exactly the gap from a fixed pig is clear" with scenarios 
       1100,clear,3100,2000,0,,0
       1200,clear,3200,2000,0,,0
       """)
+    expect ended.stderr == """
+      pig 1: launched at 0:16:40, with 0% slip and 5% drive
+        arrives at 0:50:00
+      pig 2: launched at 0:13:20, with 0% slip and 5% drive
+        arrives at 0:46:40
+      plan: clear from 0:13:20 to 0:15:00
+      plan: clear from 0:18:20 to 0:20:00
+
+      """
   })
 }
 
@@ -448,6 +463,16 @@ test "a launch that would catch a slower pig meets it" with scenarios {
       1757.5,meets,3758,2000,0,1,0
       2010,clear,4010,2000,0,,0
       """)
+    expect ended.stderr == """
+      pig 1: launched at 0:00:00, with 50% slip and 5% drive
+        arrives at 1:06:40
+      pig 2: launched at 0:16:40, with 0% slip and 5% drive
+        arrives at 0:50:00
+      pig 3: launched at 0:33:30, with 0% slip and 5% drive
+        arrives at 1:06:50
+      plan: clear from 0:33:30 to 0:33:30
+
+      """
   })
 }
 
@@ -466,6 +491,12 @@ test "a launch may lose its flow, or run out of time" with scenarios {
       4000,unfinished,5000,1000,0,,
       5000,unfinished,5000,0,0,,
       """)
+    expect ended.stderr == """
+      pig 1: launched at 0:33:20, with 0% slip and 5% drive
+        arrives at 1:06:40
+      plan: clear from 0:33:20 to 0:50:00
+
+      """
   })
 }
 
@@ -479,6 +510,12 @@ test "a fixed pig at a cross is in the way of later launches" with scenarios {
       2000,meets,4000,2000,0,1,0
       3000,meets,5000,2000,0,1,0
       """)
+    expect ended.stderr == """
+      pig 1: launched at 0:00:00, with 0% slip and 5% drive
+        has no forward flow at 500 m at 0:08:20, and isn't followed further
+      plan: no launch is clear
+
+      """
   })
 }
 
@@ -489,6 +526,7 @@ test "a launch with a hundredth too little drive never arrives" with scenarios {
     expect ended.exit_code == 0
     expect ended.stdout
       == table_with("30,unfinished,7200,570,6970,,3.71\n1830,unfinished,7200,570,5170,,3.71")
+    expect ended.stderr == "plan: no launch is clear\n"
   })
 }
 
@@ -511,5 +549,16 @@ test "a chart that can't be saved gets no table" with scenarios {
     ended = run_command("line.csv flow.csv --plan 0,until=0,every=1 {small}/c.ppm")
     expect ended.exit_code == 1 and ended.stderr.starts_with("holdup: can't write the chart: ")
     expect ended.stdout == ""
+  })
+}
+
+test "windows come after the pigs' reports, and before any warning" with scenarios {
+  with_tool(() => {
+    write_inputs("0,0\n1000,0", "0", "3000", holdup: 30)
+    expect run_command("line.csv flow.csv --plan 0,until=1,every=0.5,slip=0,drive=7").stderr
+      == "pig 1: launched at 0:00:01, with 0% slip and 7% drive\n  arrives at 0:16:41\n"
+        + "plan: clear from 0:00:00 to 0:00:01\n"
+        + length_warning("0 m to 3000 m", "0 m to 1000 m")
+        + "holdup: warning: holdup is outside 0 to 1 in 4 of 4 rows\n"
   })
 }

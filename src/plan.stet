@@ -1,4 +1,4 @@
-// Tries a run of launches.
+// Tries a run of launches, and chooses one.
 import ./meeting { Gap }
 import ./pig { Pig }
 import ./profile { Profile }
@@ -6,6 +6,7 @@ import ./simulation { Grid }
 import ./track { Track }
 import ./trial { Trial }
 import ./units { Time }
+import ./window { Window }
 
 pub const max_trials = 10_000
 pub const usual_gap: Gap = 100 * units.mm_per_metre
@@ -18,10 +19,16 @@ pub data Plan { first: Pig, until: Time, step: Step, gap: Gap } where first.laun
 
 pub fn Plan.trial_count(self) -> Int { (@until - @first.launch) / @step + 1 }
 
-pub fn Plan.run(self, fixed: [Track], line: Profile, grid: Grid) -> List<Trial> {
+pub data Findings { trials: List<Trial>, windows: List<Window>, chosen: Pig? }
+
+pub fn Plan.run(self, fixed: [Track], line: Profile, grid: Grid) -> Findings {
   require grid.times.first() <= @first.launch and @until <= grid.times.last()
 
-  List.filled_by(@trial_count(), i => {
+  trials = List.filled_by(@trial_count(), i => {
     trial.run(Pig { ..@first, launch: @first.launch + i * @step }, fixed, @gap, line, grid)
   })
+
+  windows = window.find_all(trials)
+  chosen = window.choose(windows).map(index => trials[index].pig)
+  Findings { trials, windows, chosen }
 }

@@ -11,7 +11,7 @@ fn rows_of(wanted: Str, pigs: [Str], points: Str, flows: [(Int, Int)]) -> List<T
   for (time, flow) in flows { samples += "{time},0,0,{flow}\n{time},2000,0,{flow}\n" }
   grid = simulation.parse(samples, line)
   fixed = pigs.map(pig => track.follow(launch.parse(pig, grid.times), line, grid))
-  csv = report.table_of(launch.parse_plan(wanted, grid.times).run(fixed, line, grid))
+  csv = report.table_of(launch.parse_plan(wanted, grid.times).run(fixed, line, grid).trials)
   csv.lines()[1..].map(row => "{row}")
 }
 

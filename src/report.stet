@@ -2,6 +2,7 @@
 import ./track { Track }
 import ./trial { Trial }
 import ./units { Percent, show_metres }
+import ./window { Window }
 
 pub fn describe(number: Int, track: Track) -> Text {
   (slip, drive) = (show_percent(track.pig.slip), show_percent(track.pig.drive))
@@ -18,6 +19,11 @@ pub fn describe(number: Int, track: Track) -> Text {
     :out_of_time => "  is still in the line, at {position}, when the simulation ends at {when}"
     :no_flow => "  has no forward flow at {position} at {when}, and isn't followed further"
   }
+}
+
+pub fn describe_windows(windows: [Window]) -> Text {
+  if windows.is_empty() { return "plan: no launch is clear" }
+  windows.map(found => "plan: clear from {clock(found.opens)} to {clock(found.closes)}").join("\n")
 }
 
 // No cell needs quotes.
