@@ -10,8 +10,17 @@ import ./profile { Profile }
 import ./simulation { Grid }
 import ./terrain
 import ./track { Track }
+import ./window { Window }
+import ./window_bars
 
-pub fn draw(line: Profile, grid: Grid, tracks: [Track], width: Width, height: Height) -> Canvas {
+pub fn draw(
+  line: Profile,
+  grid: Grid,
+  tracks: [Track],
+  width: Width,
+  height: Height,
+  windows: [Window] = [],
+) -> Canvas {
   distances = Span { low: line.start(), high: line.end() }
   times = Span { low: grid.times.first(), high: grid.times.last() }
 
@@ -24,7 +33,10 @@ pub fn draw(line: Profile, grid: Grid, tracks: [Track], width: Width, height: He
   heat_map.paint(edit picture, page, grid)
   axes.draw(edit picture, page)
   terrain.draw(edit picture, page, line, tracks)
-  legend.draw(edit picture, page, tracks)
+  legend.draw(edit picture, page, tracks, not windows.is_empty())
   pig_paths.draw(edit picture, page, tracks)
+
+  // These go last, or a cross at the inlet could cover a short one.
+  window_bars.draw(edit picture, page, windows)
   picture
 }

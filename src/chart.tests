@@ -403,21 +403,21 @@ test "a long time label isn't cut off" {
 }
 
 // Part of an axis that may be tiny or huge, and anywhere from its start to its limit.
-type Window { thousandths: Thousandths, digit: Digit, power: Power }
+type Stretch { thousandths: Thousandths, digit: Digit, power: Power }
 type Thousandths = Int where 0 <= it <= 1000
 type Digit = Int where 1 <= it <= 9
 type Power = Int where 0 <= it <= 15
 
-fn Window.ends(self, limit: Int) -> [Int; 2] {
+fn Stretch.ends(self, limit: Int) -> [Int; 2] {
   length = min(@digit * Int(10).pow(@power), limit)
   low = (limit - length) / 1000 * @thousandths
   [low, low + length]
 }
 
 test "every label is whole, for any distances, elevations and times" (
-  along: Window,
-  up: Window,
-  during: Window,
+  along: Stretch,
+  up: Stretch,
+  during: Stretch,
   wider: Extra,
   taller: Extra,
 ) {
@@ -438,4 +438,72 @@ test "every label is whole, for any distances, elevations and times" (
   grid = Grid.new(samples)
   followed = track.follow(Pig { launch: grid.times.first() }, line, grid)
   expect ink_on_edge(draw(line, grid, [followed], 640 + wider, 400 + taller)) == 0
+}
+
+fn window_of(opens: Int, closes: Int) -> Window { Window { first: 0, last: 0, opens, closes } }
+
+// A level line with a flow that stops halfway from `start` to `end`, which are in microseconds. One
+// pig is launched at each, so the second is a cross at the inlet.
+fn with_windows(windows: [Window], start: Int = 0, end: Int = 3_600_000_000) -> Canvas {
+  line = profile.parse("distance_m,elevation_m\n0,0\n2000,0\n")
+  var samples = List<Sample>()
+  for (time, velocity) in [(start, 2000), (end, 0)] {
+    for distance in [0, 2_000_000] {
+      samples.push(Sample { time, distance, holdup: 0.5, velocity })
+    }
+  }
+
+  grid = Grid.new(samples)
+  tracks = [start, (start + end + 1) / 2].map(launch => track.follow(Pig { launch }, line, grid))
+  draw(line, grid, tracks, 640, 400, windows)
+}
+
+fn bar_rows(picture: Canvas) -> List<Int> {
+  List
+    .filled_by(400, y => y)
+    .filter(y => [79, 80, 81, 82, 83].all(x => picture.at(x, y) == window_bars.color))
+}
+
+test "each window is marked beside its times, even one of a single launch by a cross" {
+  minute = 60_000_000
+  windows =
+    [(0, 0), (10, 11), (30, 30), (60, 60)].map(((a, b)) => window_of(a * minute, b * minute))
+
+  // The plot's 199 rows, from row 141, are an hour.
+  expect bar_rows(with_windows(windows))
+    == [140, 141, 142, 174, 175, 176, 177, 239, 240, 241, 338, 339, 340]
+}
+
+test "the legend explains a window's mark, if there is one" {
+  (marked, plain) = (with_windows([window_of(0, 0)]), with_windows([]))
+  expect has_text(marked, "clear launch", 197, 121, :right)
+  expect marked.at(197 - lettering.width_of("clear launch") - 13, 121) == window_bars.color
+  expect not has_text(plain, "clear launch", 197, 121, :right)
+}
+
+// How many pixels differ where the plain picture isn't blank.
+fn covered(plain: Canvas, marked: Canvas) -> Int {
+  var count = 0
+  for y in 0..plain.height {
+    for x in 0..plain.width {
+      if plain.at(x, y) != shading.white and plain.at(x, y) != marked.at(x, y) { count += 1 }
+    }
+  }
+
+  count
+}
+
+test "a window's mark and its legend hide no holdup, tick or label" (during: Stretch) {
+  longest_labels = [999_999_999_999_990, 999_999_999_999_999]
+  [start, end] = each(during.ends(1_000_000_000_000_000), longest_labels)
+
+  // The windows keep away from the cross at the inlet, whose tips they may cover.
+  length = end - start
+  windows = [window_of(start, start + length * 2 / 5), window_of(end - length / 5, end)]
+  marked = with_windows(windows, start, end)
+  expect covered(with_windows([], start, end), marked) == 0
+
+  // In a simulation of one microsecond there's no cross, so the legend has one entry less.
+  right = if length > 1 { 197 } else { 297 }
+  expect ["clear launch", "clear"].any(text => has_text(marked, text, right, 121, :right))
 }

@@ -7,8 +7,9 @@ import ./lettering
 import ./pen { Pen, middle_of }
 import ./pig_paths
 import ./track { Track }
+import ./window_bars
 
-pub fn draw(edit canvas: Canvas, layout: Layout, tracks: [Track]) {
+pub fn draw(edit canvas: Canvas, layout: Layout, tracks: [Track], has_windows: Bool) {
   plot = layout.plot()
   draw_ramp(edit canvas, Rect { ..plot, left: plot.right() + 28, width: 18 })
   if tracks.is_empty() { return }
@@ -23,7 +24,16 @@ pub fn draw(edit canvas: Canvas, layout: Layout, tracks: [Track]) {
   }
 
   right = line_entry(edit canvas, "stalled", pig_paths.stalled, right, y)
-  _ = line_entry(edit canvas, "pig moving", pig_paths.moving, right, y)
+  right = line_entry(edit canvas, "pig moving", pig_paths.moving, right, y)
+  if has_windows { window_entry(edit canvas, plot.left, right, y) }
+}
+
+// The entry is shortened if it would pass `left`, as it can in a narrow picture with a wide margin.
+fn window_entry(edit canvas: Canvas, left: Int, right: Int, y: Int) {
+  has_room = right - lettering.width_of("clear launch") - 10 - window_bars.width >= left
+  end = write_before(edit canvas, if has_room { "clear launch" } else { "clear" }, right, y)
+  bar = Rect { left: end - window_bars.width, top: y - 7, width: window_bars.width, height: 15 }
+  canvas.fill(bar, window_bars.color)
 }
 
 fn draw_ramp(edit canvas: Canvas, bar: Rect) {

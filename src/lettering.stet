@@ -30,6 +30,7 @@ table strokes_of(character: u8) -> Str? {
   'n'  => "03 0a,05 23 43 54 5a"
   'o'  => "23 43 65 68 4a 2a 08 05 23"
   'p'  => "03 0d,04 13 33 55 58 3a 1a 09"
+  'r'  => "03 0a,05 23 43"
   's'  => "53 13 04 05 16 47 58 59 4a 0a"
   't'  => "11 19 2a 4a,03 43"
   'u'  => "53 5a,03 09 1a 3a 58"

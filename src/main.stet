@@ -100,7 +100,8 @@ fn run(options: Options) {
   findings = wanted?.run(tracks, line, grid)
   if findings?.chosen is some(pig) { tracks.push(track.follow(pig, line, grid)) }
   if has_chart {
-    ppm = chart.draw(line, grid, tracks, options.width, options.height).to_ppm()
+    windows = findings?.windows else []
+    ppm = chart.draw(line, grid, tracks, options.width, options.height, windows).to_ppm()
     io.save_or_print(out, add => add(ppm))
   }
 

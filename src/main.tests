@@ -562,3 +562,21 @@ test "windows come after the pigs' reports, and before any warning" with scenari
         + "holdup: warning: holdup is outside 0 to 1 in 4 of 4 rows\n"
   })
 }
+
+test "the chart has the chosen pig and the window, and no other trial" with scenarios {
+  with_tool(() => {
+    expect run_command("line.csv flow.csv {small} --pig 20m,slip=0").exit_code == 0
+    named = saved_chart()
+    expect run_command("line.csv flow.csv {small} --plan 0,until=30m,every=10m,slip=0").stderr
+      .ends_with("plan: clear from 0:20:00 to 0:30:00\n")
+    planned = saved_chart()
+
+    // From the plot's first row down, they only differ by a bar of 34 rows of 5 pixels.
+    start = "P6\n640 400\n255\n".size + 141 * 640 * 3
+    changed = List
+      .filled_by((400 - 141) * 640, pixel => pixel)
+      .filter(pixel => named[start + pixel * 3..][..3] != planned[start + pixel * 3..][..3])
+    expect changed.size == 34 * 5
+    expect changed[0] == 66 * 640 + 79 and changed.last() == 99 * 640 + 83
+  })
+}
