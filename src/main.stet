@@ -18,7 +18,7 @@ data Options {
   profile: cli.File,            // CSV with distance_m and elevation_m
   simulation: cli.File,         // CSV with time_s, distance_m, holdup and velocity_m_s
   pigs: List<Text>,             // launch a pig, as in 30m or 1h,slip=8,drive=2.5
-  plans: List<Text>,            // print a table of launches, as in 0,until=2h,every=10m,gap=500
+  plan: Text?,                  // print a table of launches, as in 0,until=2h,every=10m,gap=500
   out: cli.File?,               // where to save the chart, in place of standard output
   width: layout.Width = 1200,   // in pixels
   height: layout.Height = 800,  // in pixels
@@ -28,7 +28,7 @@ Options is cli.Cli {
   profile as "PROFILE",
   simulation as "SIMULATION",
   pigs as "-p --pig TIME",
-  plans as "--plan TIMES",
+  plan as "--plan TIMES",
   out as "-o --out FILE"
 }
 
@@ -39,10 +39,17 @@ fn load<T: Owned>(file: cli.File, parse: fn(Str) -> T fails BadInput) -> T {
   parse(records.text_of(bytes)) catch e { fail BadInput { message: "{file.text()}: {e.message}" } }
 }
 
-// The option is a list, or a second use of it would silently replace the first.
-fn read_plan(plans: [Text], times: Axis) -> Plan? {
-  if plans.size > 1 { fail BadInput { message: "--plan can only be given once" } }
-  launch.parse_plan(try plans.first(), times)
+// std/cli keeps the last of a repeated option. Its `reject_repeats` would refuse a second -o too,
+// and --help would say of a list that it can be repeated.
+fn read_plan(text: Str?, times: Axis) -> Plan? {
+  var uses = 0
+  for argument in Env.args() {
+    if argument == "--" { break }
+    if argument.cut('=').0 == "--plan" { uses += 1 }
+  }
+
+  if uses > 1 { fail BadInput { message: "--plan can only be given once" } }
+  launch.parse_plan(try text, times)
 }
 
 // The chart goes to `out`, or else to standard output. Either may lead to an input or a terminal.
@@ -91,7 +98,7 @@ fn run(options: Options) {
   line = load(options.profile, profile.parse)
   grid = load(options.simulation, text => simulation.parse(text, line))
   var tracks = options.pigs.map(pig => track.follow(launch.parse(pig, grid.times), line, grid))
-  wanted = read_plan(options.plans, grid.times)
+  wanted = read_plan(options.plan, grid.times)
   out = options.out?.path()
   has_chart = wanted is none or out is not none
   if has_chart { check_destination(out, options) }

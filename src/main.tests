@@ -536,7 +536,7 @@ test "a plan that's refused gets no table and no chart" with scenarios {
     expect run_command("line.csv flow.csv {small} --plan 0,until=10000,every=1")
       == refused("--plan 0,until=10000,every=1: that's 10,001 trials, and the most is 10,000")
     good = "--plan 0,until=1000,every=500"
-    expect run_command("line.csv flow.csv {small} {good} {good}")
+    expect run_command("line.csv flow.csv {small} {good} {each(good, good.replace(" ", "="))}")
       == refused("--plan can only be given once")
     expect run_command("line.csv flow.csv {good} -o flow.csv")
       == refused("flow.csv is an input, and the chart would replace it")
@@ -578,5 +578,14 @@ test "the chart has the chosen pig and the window, and no other trial" with scen
       .filter(pixel => named[start + pixel * 3..][..3] != planned[start + pixel * 3..][..3])
     expect changed.size == 34 * 5
     expect changed[0] == 66 * 640 + 79 and changed.last() == 99 * 640 + 83
+  })
+}
+
+test "only a second --plan is refused, and the help doesn't invite one" with scenarios {
+  with_tool(() => {
+    write_file("./--plan", flow_csv)
+    expect run_command("-o a.ppm {small} --plan 0,until=0,every=1 -- line.csv --plan").exit_code
+      == 0
+    expect run_command("--help").stdout.count("can be repeated") == 1
   })
 }
