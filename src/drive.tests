@@ -1,9 +1,13 @@
 import ./fixtures { grid_of, line_of, second }
 
+fn least_of(pig: Pig, line: Profile, grid: Grid) -> Drive? {
+  least_for(track.follow(pig, line, grid), line, grid)
+}
+
 // The flow is steady, and lasts for a day.
 fn least_in(flow: Int, elevations: [Int]) -> Drive? {
   grid = grid_of([[flow, flow], [flow, flow]], 86_400 * second)
-  least_for(Pig { launch: 0 }, line_of(elevations), grid)
+  least_of(Pig { launch: 0 }, line_of(elevations), grid)
 }
 
 test "the least drive is for the steepest climb, and is rounded up" {
@@ -21,8 +25,8 @@ test "no drive will do if it's over the limit, or the pig wouldn't arrive" {
 
 test "the drive is for the flow as the pig gets there, and not after a stall" {
   grid = grid_of([[1000, 1000], [2000, 2000], [2000, 2000]], 3000 * second)
-  expect least_for(Pig { launch: 0, slip: 0 }, line_of([0, 0, 100]), grid) == 1000
-  expect least_for(Pig { launch: 0, slip: 5000 }, line_of([0, 0, 100]), grid) == 250
+  expect least_of(Pig { launch: 0, slip: 0 }, line_of([0, 0, 100]), grid) == 1000
+  expect least_of(Pig { launch: 0, slip: 5000 }, line_of([0, 0, 100]), grid) == 250
 }
 
 type Height = Int where -60 <= it <= 60
@@ -50,5 +54,5 @@ test "the least drive is the one that a search finds" (
     }
   }
 
-  expect least_for(Pig { launch, drive }, line, grid) == Drive.of(low)
+  expect least_of(Pig { launch, drive }, line, grid) == Drive.of(low)
 }

@@ -1,4 +1,5 @@
 // Tries a run of launches, and chooses one.
+import parallel
 import ./meeting { Gap }
 import ./pig { Pig }
 import ./profile { Profile }
@@ -24,7 +25,7 @@ pub data Findings { trials: List<Trial>, windows: List<Window>, chosen: Pig? }
 pub fn Plan.run(self, fixed: [Track], line: Profile, grid: Grid) -> Findings {
   require grid.times.first() <= @first.launch and @until <= grid.times.last()
 
-  trials = List.filled_by(@trial_count(), i => {
+  trials = parallel.filled_by(@trial_count(), i => {
     trial.run(Pig { ..@first, launch: @first.launch + i * @step }, fixed, @gap, line, grid)
   })
 

@@ -30,7 +30,7 @@ pub fn run(pig: Pig, fixed: [Track], gap: Gap, line: Profile, grid: Grid) -> Tri
     end: followed.end,
     stalled_micros: followed.stalls().sum(stall => stall.to.time - stall.from.time),
     first_met,
-    least_drive: drive.least_for(pig, line, grid),
+    least_drive: drive.least_for(followed, line, grid),
   }
 }
 

@@ -27,3 +27,11 @@ for size in '10000 400' '640 10000'; do
     awk -v width="$1" '/0b 17 47/ && (NR - 1) % width < width - 110 { n++ } END { print n + 0 }')
   [ "$full" -eq 1 ]
 done
+
+# The most trials, on the fine grid. They're all clear but those within 100 m of the fixed pig.
+awk 'NR % 100 == 2 || NR == 1' line.csv > coarser.csv
+"$PROGRAM" coarser.csv flow.csv --pig 1h --plan 0,until=9999,every=1 -o chart.ppm > table 2> report
+[ "$(wc -l < table)" -eq 10001 ]
+[ "$(grep -Ec ',(clear,[0-9]+,16000,0,|meets,[0-9]+,16000,0,1),[0-9.]+$' table)" -eq 10000 ]
+grep -q '^3600,meets,' table
+[ "$(grep -c 'plan: clear from' report)" -eq 2 ]
