@@ -40,6 +40,7 @@ pub type Track {
 }
   claim rules.is_unbroken(@start, @legs, @end)
   claim every leg in @legs { rules.is_truly_marked(leg) }
+  claim every leg in @legs { rules.keeps_its_speed(leg) }
 
 pub fn Track.has_stalled(self) -> Bool { @legs.any(leg => leg.is_stalled) }
 
@@ -128,6 +129,7 @@ fn next_leg(pig: Pig, line: Profile, grid: Grid, from: Point) -> Leg? {
     leg.from == from
       and rules.is_lawful(leg, pig, line, grid)
       and rules.is_harmless(leg, line, grid)
+      and rules.keeps_its_speed(leg)
   }
 
   claim if result is none {

@@ -58,7 +58,14 @@ pub spec fn is_lawful(leg: Leg, pig: Pig, line: Profile, grid: Grid) -> Bool {
   if not stays_in_its_place(leg, line, grid) { return false }
   if is_too_steep(leg.place, pig, line, grid) { return leg.is_stalled and travel(leg) == 0 }
   speed = (flow_at(leg.place, grid) * (10_000 - pig.slip)).ceil_div(10_000)
-  not leg.is_stalled and speed * (duration(leg) - 1) < travel(leg) <= speed * duration(leg)
+  not leg.is_stalled
+    and leg.speed == speed
+    and speed * (duration(leg) - 1) < travel(leg) <= speed * duration(leg)
+}
+
+// A leg's speed takes the pig from its start to its end, to within a microsecond.
+pub spec fn keeps_its_speed(leg: Leg) -> Bool {
+  0 <= leg.speed and leg.speed * (duration(leg) - 1) <= travel(leg) <= leg.speed * duration(leg)
 }
 
 // A leg takes some time, and is marked as stalled just if the pig doesn't move.
