@@ -35,6 +35,13 @@ pub fn Pig.stalls(self, from: Station, to: Station, flow: Velocity) -> Bool {
 // The least drive that doesn't stall a pig here, which may be more than is allowed.
 pub fn drive_needed(from: Station, to: Station, flow: Velocity) -> i128 {
   require from.distance < to.distance and flow > 0
+  claim result >= 0
+  claim every drive: Drive {
+    (drive < result)
+      == (to.elevation > from.elevation
+        and (to.elevation - from.elevation) * 10_000_000_000
+          > (to.distance - from.distance) * drive * flow * flow)
+  }
 
   rise: i128 = to.elevation - from.elevation
   if rise <= 0 { return 0 }

@@ -22,3 +22,8 @@ pub spec fn are_too_close(one: Track, other: Track, time: Int, gap: Int, last_ti
 pub spec fn ever_meet(one: Track, other: Track, gap: Int, last_time: Int) -> Bool {
   any time: Int { are_too_close(one, other, time, gap, last_time) }
 }
+
+// The pig gets to the outlet, and never stands still on the way.
+pub spec fn arrives_freely(track: Track) -> Bool {
+  track.ending == :arrived and every leg in track.legs { nanometres(leg.from) < nanometres(leg.to) }
+}

@@ -2,6 +2,8 @@
 //
 // There's no time step. The pig's speed only changes where it enters a new segment of the profile
 // or a new cell of the grid, so its track is a straight leg from each such event to the next.
+part track_proofs
+
 import ./pig { Pig }
 import ./profile { Profile }
 import ./simulation { Grid }
@@ -85,6 +87,7 @@ pub fn follow(pig: Pig, line: Profile, grid: Grid) -> Track {
   claim result.start.position == rules.inlet(line) and result.start.carry == 0
   claim every leg in result.legs { rules.is_lawful(leg, pig, line, grid) }
   claim every leg in result.legs { rules.is_harmless(leg, line, grid) }
+  claim is_followed(result, line, grid)
   claim (result.ending == :arrived) == (result.end.position == rules.outlet(line))
   claim if result.ending == :out_of_time { result.end.time == rules.last_time(grid) }
   claim if result.ending == :no_flow {
@@ -125,6 +128,8 @@ fn place_of(line: Profile, grid: Grid, point: Point) -> Place {
 // Returns none if there's no flow to move the pig, and no climb to stall it.
 fn next_leg(pig: Pig, line: Profile, grid: Grid, from: Point) -> Leg? {
   require line.start() <= from.position < line.end() and from.time < grid.times.last()
+  claim terminates
+  claim never panics
   claim if result is some(leg) {
     leg.from == from
       and rules.is_lawful(leg, pig, line, grid)

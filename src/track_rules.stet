@@ -146,7 +146,7 @@ spec fn is_in(place: Place, time: Int, position: Int, line: Profile, grid: Grid)
 }
 
 // Drive is in hundredths of a percent and flow in mm/s, which gives the factor of 10^10.
-spec fn is_too_steep(place: Place, pig: Pig, line: Profile, grid: Grid) -> Bool {
+pub spec fn is_too_steep(place: Place, pig: Pig, line: Profile, grid: Grid) -> Bool {
   run = line.stations[place.segment + 1].distance - line.stations[place.segment].distance
   flow = flow_at(place, grid)
   rise(place, line) > 0
