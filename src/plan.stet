@@ -2,6 +2,7 @@
 import parallel
 import ./meeting { Gap }
 import ./pig { Pig }
+import ./plan_rules as rules
 import ./profile { Profile }
 import ./simulation { Grid }
 import ./track { Track }
@@ -24,6 +25,23 @@ pub data Findings { trials: List<Trial>, windows: List<Window>, chosen: Pig? }
 
 pub fn Plan.run(self, fixed: [Track], line: Profile, grid: Grid) -> Findings {
   require grid.times.first() <= @first.launch and @until <= grid.times.last()
+  spec count = result.trials.size
+  claim @first.launch + (count - 1) * @step <= @until < @first.launch + count * @step
+  claim every i, tried in result.trials {
+    tried.pig.launch == @first.launch + i * @step
+      and tried.pig.slip == @first.slip
+      and tried.pig.drive == @first.drive
+  }
+
+  claim every tried in result.trials {
+    (tried.outcome == :clear)
+      == rules.is_clear(track.follow(tried.pig, line, grid), fixed, @gap, grid)
+  }
+
+  claim (result.chosen is none) == result.trials.all(tried => tried.outcome != :clear)
+  claim if result.chosen is some(pig) {
+    rules.is_clear(track.follow(pig, line, grid), fixed, @gap, grid)
+  }
 
   trials = parallel.filled_by(@trial_count(), i => {
     trial.run(Pig { ..@first, launch: @first.launch + i * @step }, fixed, @gap, line, grid)

@@ -1,5 +1,6 @@
 // What a plan's answers have to mean. These are only used in claims, and they're deliberately
 // written apart from the code that works the answers out.
+import ./simulation { Grid }
 import ./track { Track }
 import ./track_rules { nanometres }
 
@@ -26,4 +27,10 @@ pub spec fn ever_meet(one: Track, other: Track, gap: Int, last_time: Int) -> Boo
 // The pig gets to the outlet, and never stands still on the way.
 pub spec fn arrives_freely(track: Track) -> Bool {
   track.ending == :arrived and every leg in track.legs { nanometres(leg.from) < nanometres(leg.to) }
+}
+
+pub spec fn is_clear(track: Track, fixed: [Track], gap: Int, grid: Grid) -> Bool {
+  arrives_freely(track) and every other in fixed {
+    not ever_meet(track, other, gap, track_rules.last_time(grid))
+  }
 }

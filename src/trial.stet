@@ -2,6 +2,7 @@
 import ./drive
 import ./meeting { Gap }
 import ./pig { Drive, Pig }
+import ./plan_rules as rules
 import ./profile { Profile }
 import ./simulation { Grid }
 import ./track { Point, Track }
@@ -21,6 +22,23 @@ pub type Trial {
 
 pub fn run(pig: Pig, fixed: [Track], gap: Gap, line: Profile, grid: Grid) -> Trial {
   require grid.times.first() <= pig.launch <= grid.times.last()
+  claim result.pig == pig and result.end == track.follow(pig, line, grid).end
+  claim (result.outcome == :clear)
+    == rules.is_clear(track.follow(pig, line, grid), fixed, gap, grid)
+  claim (result.outcome == :meets) == (result.first_met is not none)
+  claim every i in 0..(result.first_met else fixed.size) {
+    not rules.ever_meet(track.follow(pig, line, grid), fixed[i], gap, grid.times.last())
+  }
+
+  claim if result.first_met is some(i) {
+    rules.ever_meet(track.follow(pig, line, grid), fixed[i], gap, grid.times.last())
+  }
+
+  claim every given: Drive {
+    if track.follow(Pig { ..pig, drive: given }, line, grid) returns other {
+      rules.arrives_freely(other) == (result.least_drive is some(least) and given >= least)
+    }
+  }
 
   followed = track.follow(pig, line, grid)
   first_met = fixed.find_where(other => meeting.meets(followed, other, gap, grid.times.last()))

@@ -6,8 +6,23 @@ import ./units { Time }
 pub data Window { first: Size, last: Size, opens: Time, closes: Time }
 
 pub fn find_all(trials: [Trial]) -> List<Window> {
+  claim every found in result { is_a_window(found, trials, trials.size) }
+  claim every i in 1..result.size { result[i - 1].last < result[i].first }
+  claim every i, tried in trials {
+    if tried.outcome == :clear {
+      any found in result { found.first <= i <= found.last }
+    }
+  }
+
   var windows = List<Window>()
   for i, tried in trials {
+    invariant every found in windows { is_a_window(found, trials, i) }
+    invariant every n in 1..windows.size { windows[n - 1].last < windows[n].first }
+    invariant every n in 0..windows.size - 1 { windows[n].last < i - 1 }
+    invariant if i > 0 and trials[i - 1].outcome == :clear {
+      windows.size > 0 and windows[windows.size - 1].last == i - 1
+    }
+
     if tried.outcome != :clear { continue }
     launch = tried.pig.launch
     if i > 0 and trials[i - 1].outcome == :clear {
@@ -21,8 +36,32 @@ pub fn find_all(trials: [Trial]) -> List<Window> {
   windows
 }
 
+// Among the first `count` trials, it's a run of clear ones that can't be made longer.
+spec fn is_a_window(found: Window, trials: [Trial], count: Int) -> Bool {
+  found.first <= found.last < count <= trials.size
+    and found.opens == trials[found.first].pig.launch
+    and found.closes == trials[found.last].pig.launch
+    and (every i in found.first..=found.last { trials[i].outcome == :clear })
+    and (found.first == 0 or trials[found.first - 1].outcome != :clear)
+    and (found.last == count - 1 or trials[found.last + 1].outcome != :clear)
+}
+
 // The index of the trial in the middle of the longest window. Each tie goes to the earlier.
 pub fn choose(windows: [Window]) -> Size? {
+  claim (result is none) == windows.is_empty()
+  claim if result is some(middle) {
+    any n, found in windows {
+      is_first_longest(windows, n) and 0 <= (found.last - middle) - (middle - found.first) <= 1
+    }
+  }
+
   longest = try windows.max_by(window => window.last - window.first)
   (longest.first + longest.last) / 2
+}
+
+spec fn is_first_longest(windows: [Window], n: Int) -> Bool {
+  0 <= n < windows.size and every i, other in windows {
+    (length, best) = (other.last - other.first, windows[n].last - windows[n].first)
+    if i < n { length < best } else { length <= best }
+  }
 }
