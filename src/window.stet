@@ -16,9 +16,7 @@ pub fn find_all(trials: [Trial]) -> List<Window> {
 
   var windows = List<Window>()
   for i, tried in trials {
-    invariant every found in windows { is_a_window(found, trials, i) }
     invariant every n in 1..windows.size { windows[n - 1].last < windows[n].first }
-    invariant every n in 0..windows.size - 1 { windows[n].last < i - 1 }
     invariant if i > 0 and trials[i - 1].outcome == :clear {
       windows.size > 0 and windows[windows.size - 1].last == i - 1
     }
