@@ -8,8 +8,8 @@
 4. Every distance and time lands on a pixel inside the picture.
 5. A pixel's holdup is held between none and full before it's colored.
 6. A pocket of liquid never vanishes from the chart for being smaller than a pixel.
-7. A profile with a segment that's more than 1 m too short for its rise or fall never gets a chart or
-   a pig's report.
+7. A profile with a segment that's more than 1 m too short for its rise or fall never gets a chart
+   or a pig's report.
 8. A launch that's called clear arrives without a stall, and never comes closer than the gap to a
    fixed pig.
 9. With its least drive a launch arrives without a stall, and with any less it doesn't.
@@ -42,8 +42,8 @@
   to it. Others beyond the ends have no pixel of their own.
 - A pixel with samples in it shows the wettest of them. Any other is interpolated. That's done
   for time first, and then for distance.
-- Columns that aren't used may repeat a name, and needn't be UTF-8. A file is refused if it repeats a
-  column that's used, is in UTF-16, or isn't valid CSV, as when a quote is in an unquoted cell.
+- Columns that aren't used may repeat a name, and needn't be UTF-8. A file is refused if it repeats
+  a column that's used, is in UTF-16, or isn't valid CSV, as when a quote is in an unquoted cell.
 - Holdup outside 0 to 1 gets a warning. A cell that isn't a finite number is refused.
 - Warnings come after the pigs' reports, and the one about the line's length comes first.
 - So that the arithmetic stays exact, input is refused beyond 100,000 km, 1,000,000,000 s or
@@ -52,8 +52,8 @@
 - Each axis has at least two numbers, and the left margin widens so that a long one isn't cut off.
 - The chart is never written over an input, or to a terminal, whether by `-o` or by standard output.
   With `-o`, any character device but /dev/null counts as a terminal.
-- A time that's written as reports print it has whole hours, and then two digits each for minutes and
-  seconds, both below 60. One with units, as in `1h30m`, is rounded down to a microsecond.
+- A time that's written as reports print it has whole hours, and then two digits each for minutes
+  and seconds, both below 60. One with units, as in `1h30m`, is rounded down to a microsecond.
 - A plan's first time comes before its settings. Its step is a time like any other, so it goes up to
   1,000,000,000 s. Its gap is a bare number, which is rounded before its limits are checked.
 - Pigs are compared at every microsecond, and travel of less than a millimetre counts. Pigs that are

@@ -26,6 +26,13 @@ test "pigs that are exactly the gap apart don't meet" {
   expect meet_in(steady, at(0), Pig { launch: 100 * second - 1, slip: 0 })
 }
 
+test "a time that's rounded up can bring pigs within the gap, by less than a millimetre" {
+  // At 0.95 m/s, the first is held at the border between two samples for part of a microsecond.
+  (line, grid) = (line_of([0, 0]), grid_of([[1000, 1000], [1000, 1000]], 9000 * second))
+  expect pigs_meet(at(0, slip: 500), at(100, slip: 500), 95_000, line, grid)
+  expect not pigs_meet(at(0, slip: 500), at(100, slip: 500), 94_999, line, grid)
+}
+
 test "a pig that passes another in the middle of a leg meets it" {
   expect meet_in(steady, at(0, slip: 5000), at(600), gap: 1000)
 }
