@@ -1,7 +1,8 @@
 # Holdup Along The Line
 
 Charts liquid holdup along a pipeline as a PPM picture, with distance across and time down, under
-the line's elevation profile. It draws the paths of pigs over that, and shows where they stall.
+the line's elevation profile. It draws the paths of pigs over that, and shows where they stall. It
+can also find when to launch one.
 
 ## Running it
 
@@ -19,7 +20,8 @@ chart:
       stalls at 7700 m from 3:51:27 to 4:01:00
       arrives at 5:02:50
 
-It exits with 2 for input that it can't use, and with 1 if it can't write the chart.
+It exits with 2 for input that it can't use, and with 1 if it can't write the chart or a plan's
+table.
 
 ## The files
 
@@ -48,7 +50,8 @@ a wrong answer and no warning.
 ## The pigs
 
 `--pig TIME[,slip=PERCENT][,drive=PERCENT]` launches a pig from the inlet. The time is on the
-simulation's clock, in seconds or as in `1h30m`. Slip and drive are both 5 unless you say.
+simulation's clock, in seconds or as in `1h30m` or `1:30:00`. Slip and drive are both 5 unless you
+say.
 
 - **Slip** is the share of the flow velocity that's lost through the bypass. With 5% slip, a pig
   moves at 1.9 m/s in a flow of 2 m/s. The flow at a pig is that of the nearest sample.
@@ -65,6 +68,57 @@ kilometre, the same pig passes.
 
 A pig's path is solid, so it can hide a thin slug that keeps pace with the pig. Chart without that
 pig to see what its path covers.
+
+## Planning a launch
+
+`--plan TIME,until=TIME,every=TIME[,slip=PERCENT][,drive=PERCENT][,gap=METRES]` tries a launch at
+the first time, and at each step up to and including `until`, for 10,000 trials at most. Each is
+followed just as `--pig` would follow it. Pigs given by `--pig` are runs that are already fixed.
+
+    out/holdup example/profile.csv /tmp/flow.csv -o /tmp/chart.ppm \
+      --pig 45m --plan 0,until=4h30m,every=30m,drive=10,gap=500
+
+The table goes to standard output, as CSV:
+
+    launch_s,result,end_s,end_m,stalled_s,meets_pig,least_drive
+    0,stalls,15552,16000,5535,,11.88
+    1800,meets,17690,16000,7242,1,16.25
+    3600,meets,17690,16000,3245,1,16.25
+    5400,meets,17690,16000,251,1,11.98
+    7200,meets,18234,16000,0,1,4.82
+    9000,clear,18853,16000,0,,3.13
+    10800,clear,19471,16000,0,,2.64
+    12600,clear,20106,16000,0,,2.6
+    14400,clear,21199,16000,0,,2.6
+    16200,unfinished,21600,12824.999,0,,
+
+| Column | What it holds |
+|-|-|
+| `result` | The first that applies of `meets`, `no_flow` (it ends at a cross), `unfinished` (the simulation ends first), `stalls` and `clear` |
+| `end_s`, `end_m` | Where its path ends, with the time to the nearest second |
+| `stalled_s` | The sum of its stalls, to the nearest second |
+| `meets_pig` | The lowest number among the fixed pigs that it meets |
+| `least_drive` | The least drive with which it would arrive without a stall, ignoring other pigs. It's empty if none would do |
+
+A trial meets a fixed pig if they're ever less than `gap` apart while both are in the line. That's
+100 m unless you say, and may be from 1 m to 100,000 km. A pig is in the line from its launch to its
+arrival, and one that ends at a cross stays there until the simulation ends. Meeting changes
+nobody's path.
+
+A window is an unbroken run of clear trials. The middle launch of the window with the most trials is
+chosen, and ties go to the earlier. It's reported and drawn as the last pig, and the windows follow
+on standard error:
+
+    pig 2: launched at 3:00:00, with 5% slip and 10% drive
+      arrives at 5:24:31
+    plan: clear from 2:30:00 to 4:00:00
+
+With no window, that's `plan: no launch is clear`, and the exit code is still 0. A chart is only
+made if there's `-o`, and it marks each window with a green bar beside the time axis.
+
+**Launches between trials aren't checked,** even inside a window, so one of them may stall or meet a
+pig. Use a shorter step, or plan just the time that you want. Fixed pigs aren't checked against each
+other either.
 
 ## What's proved, and what's tested
 
@@ -89,6 +143,21 @@ Proved, for every track that's worked out from a profile and a grid:
 - The stalls that the report and the chart are given are exactly its pauses, in order. Each is on a
   climb, and none is missed or split in two. Printing and drawing them is only tested.
 
+Proved of a plan:
+- It has a trial for the first time and for each step up to `until`, in order, with its slip and
+  drive.
+- A trial is called clear just if it arrives without a stall, and is never closer than the gap to a
+  fixed pig at any microsecond when both are in the line.
+- It's said to meet a pig just if it's ever closer than that, and the first such pig is the one
+  given. Telling `no_flow`, `unfinished` and `stalls` apart, and adding up the stalls, are only
+  tested.
+- With its least drive or more, a launch arrives without a stall, and with any less it doesn't. If
+  it has no least drive, no allowed drive would do.
+- The windows are exactly the unbroken runs of clear trials, in order. The choice is the middle of
+  the longest, with ties to the earlier. A launch is chosen whenever one is clear, and it's always
+  clear. That it's the one that's reported and drawn, and that the `--pig` runs are the fixed pigs,
+  are only tested.
+
 Proved of the picture:
 - Every distance and time maps to a pixel inside it. The plot's spans are spread evenly over its
   pixels, and in order. That those spans are the line's and the simulation's is only tested.
@@ -100,14 +169,16 @@ Proved of the picture:
 - Holdup below 0 is held at 0 and above 1 at 1, and any other is left alone. Painting the plot only
   colors a holdup from 0 to 1, and never panics.
 
-Also proved: the chart is only written after its destination has passed a check. That the check
-refuses an input or a terminal, with `-o` or without, is only tested.
+Also proved: the chart and the table are each only written after their destination has passed a
+check. That the chart's refuses an input or a terminal, with `-o` or without, is only tested. So is
+that the table's refuses an input or the chart's file.
 
 Checked at run time: that the frames, ticks, labels and color bar stay inside the picture, and that
 the bar only colors a holdup from 0 to 1.
 
-Only tested: reading the files and `--pig`, that the grid covers the line, the warning when it's over
-twice as long, the labels, the legend, that pigs' numbers and stalls can be seen among other pigs,
-the elevation strip, the PPM's bytes and the report's wording. Tracks are also compared with a
-stepped model, and the plot's pixels with a plain one, on uneven grids that are longer and shorter
-than the line. Nothing here has been compared with a real pig run.
+Only tested: reading the files, `--pig` and `--plan`, that the grid covers the line, the warning
+when it's over twice as long, the labels, the legend, the windows' bars, that pigs' numbers and
+stalls can be seen among other pigs, the elevation strip, the PPM's bytes, the table's text and the
+report's wording. Tracks and meetings are also compared with stepped models. The plot's pixels are
+compared with a plain one, on uneven grids that are longer and shorter than the line. Nothing here
+has been compared with a real pig run.

@@ -30,3 +30,10 @@ status=0
 "$PROGRAM" "$example/profile.csv" flow.csv >> flow.csv 2> refusal || status=$?
 cmp flow.csv kept.csv
 [ $status -eq 2 ]
+
+# README.md shows this plan's table, and the end of its report.
+"$PROGRAM" "$example/profile.csv" flow.csv -o planned.ppm \
+  --pig 45m --plan 0,until=4h30m,every=30m,drive=10,gap=500 > table 2> report
+sed -n '/^    launch_s,/,/^$/s/^    //p' "$example/../README.md" | cmp - table
+grep -B 2 '^    plan: ' "$example/../README.md" | cut -c 5- > shown
+tail -n 3 report | cmp - shown
