@@ -38,6 +38,11 @@ pub fn Plan.run(self, fixed: [Track], line: Profile, grid: Grid) -> Findings {
       == rules.is_clear(track.follow(tried.pig, line, grid), fixed, @gap, grid)
   }
 
+  // So the claims of these functions hold of the findings too.
+  claim every tried in result.trials { tried == trial.run(tried.pig, fixed, @gap, line, grid) }
+  claim result.windows == window.find_all(result.trials)
+  claim if window.choose(result.windows) is some(i) { result.chosen == result.trials[i].pig }
+
   claim (result.chosen is none) == result.trials.all(tried => tried.outcome != :clear)
   claim if result.chosen is some(pig) {
     rules.is_clear(track.follow(pig, line, grid), fixed, @gap, grid)
