@@ -1,10 +1,18 @@
 # Notes
 
+## Open question
+Should `--slope-over` be able to stall a pig on a short segment that's level or falls? Such a segment
+can take a steep gradient from its stretch, as a dip in a noisy climb does, and the ticket compares
+that gradient with the drive. But SPEC.md says that a pig pauses only on segments that climb (rule 3
+below), and the ticket doesn't lift that. So the rule is kept: the pig passes that segment, and
+`least_drive` leaves it out. The segments around it that do climb are judged as the ticket says.
+
 ## Rules that must always hold
 1. A pig never moves backwards, and never passes the end of the line. Its position is in whole
    millimetres.
 2. A pig is never faster than the flow where it is. It moves at that flow less its slip.
-3. A pig pauses only on a segment that climbs, and only while the flow is too weak to push it up.
+3. A pig pauses only on a segment that climbs as surveyed, and only while the flow is too weak to
+   push it up.
 4. Every distance and time lands on a pixel inside the picture.
 5. A pixel's holdup is held between none and full before it's colored.
 6. A pocket of liquid never vanishes from the chart for being smaller than a pixel.
@@ -13,6 +21,7 @@
 8. A launch that's called clear arrives without a stall, and never comes closer than the gap to a
    fixed pig.
 9. With its least drive a launch arrives without a stall, and with any less it doesn't.
+10. A `--slope-over` that's no longer than the shortest segment changes no chart, table or report.
 
 ## Other rules
 - Slip is a share of the flow, below 100%, and not a speed.
@@ -20,7 +29,15 @@
 - The flow velocity comes from the simulation's column, beside each holdup.
 - Where there's no forward flow and no climb, the pig's path ends at a cross, even for one sample,
   and the report says so. On a climb the pig stalls and waits. Reverse flow counts as no flow.
-- Each segment of the profile counts, however short. Slopes aren't smoothed.
+- Each segment of the profile has its own gradient, however short, unless it's shorter than
+  `--slope-over`. Then it takes that of a stretch of that length, centred on its middle. The
+  stretch's start is rounded down to a millimetre, and it slides to stay inside the line, or is the
+  whole of a shorter line. The elevations at its ends are rounded to the nearest millimetre, with
+  halves going to the higher.
+- That gradient only counts in forward flow. With none, the segment as surveyed decides between a
+  stall and a cross.
+- `--slope-over` is a bare number, which is rounded before its limits are checked. If it's repeated,
+  only the last is read, so an earlier one needn't be valid.
 - A pig's path is solid, and about 5 pixels wide. Holdup doesn't show through it.
 - Input is rounded to the nearest millimetre, microsecond and mm/s. Slip and drive take two decimal
   places.
