@@ -63,9 +63,9 @@ fn least_along(followed: Track, line: Profile, grid: Grid) -> Drive? {
         == track.can_climb(Pig { ..followed.pig, drive }, followed.legs[..i], line, grid)
     }
 
-    (behind, ahead) = (line.stations[leg.place.segment], line.stations[leg.place.segment + 1])
+    slope = line.slopes[leg.place.segment]
     flow = grid.at(leg.place.row, leg.place.column).velocity
-    needed = Drive.of(drive_needed(behind, ahead, flow)) else panic("its pig didn't stall")
+    needed = Drive.of(drive_needed(slope, flow)) else panic("its pig didn't stall")
     least = max(least, needed)
   }
 

@@ -1,5 +1,5 @@
 // A pig, and how it answers to the flow and the slope.
-import ./profile { Station }
+import ./slope { Slope }
 import ./units { Time, Velocity }
 
 // Slip and drive are counted in hundredths of a percent, so this is 100%.
@@ -25,26 +25,21 @@ pub fn Pig.speed(self, flow: Velocity) -> Velocity {
 
 // The pig's push comes from the pressure drop across its bypass, so it grows with the square of the
 // flow. The pig stalls if rise / run > drive * (flow / 1 m/s)^2, which is multiplied out here.
-pub fn Pig.stalls(self, from: Station, to: Station, flow: Velocity) -> Bool {
-  rise: i128 = to.elevation - from.elevation
-  run: i128 = to.distance - from.distance
-  push: i128 = max(flow, 0)
-  rise > 0 and rise * whole * 1000 * 1000 > run * @drive * push * push
+pub fn Pig.stalls(self, slope: Slope, flow: Velocity) -> Bool {
+  (rise, run) = (i128(slope.rise), i128(slope.run))
+  slope.climbs and (flow <= 0 or rise * whole * 1000 * 1000 > run * @drive * flow * flow)
 }
 
 // The least drive that doesn't stall a pig here, which may be more than is allowed.
-pub fn drive_needed(from: Station, to: Station, flow: Velocity) -> i128 {
-  require from.distance < to.distance and flow > 0
+pub fn drive_needed(slope: Slope, flow: Velocity) -> i128 {
+  require flow > 0
   claim result >= 0
   claim every drive: Drive {
     (drive < result)
-      == (to.elevation > from.elevation
-        and (to.elevation - from.elevation) * 10_000_000_000
-          > (to.distance - from.distance) * drive * flow * flow)
+      == (slope.climbs and slope.rise * 10_000_000_000 > slope.run * drive * flow * flow)
   }
 
-  rise: i128 = to.elevation - from.elevation
-  if rise <= 0 { return 0 }
-  run: i128 = to.distance - from.distance
+  if not slope.climbs { return 0 }
+  (rise, run) = (i128(slope.rise), i128(slope.run))
   (rise * whole * 1000 * 1000 - 1) / (run * flow * flow) + 1  // This rounds up.
 }

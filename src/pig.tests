@@ -1,6 +1,5 @@
-fn stalls_at(rise: units.Elevation, flow: Velocity) -> Bool {
-  foot = Station { distance: 0, elevation: 0 }
-  Pig { launch: 0, drive: 500 }.stalls(foot, Station { distance: 100_000, elevation: rise }, flow)
+fn stalls_at(rise: slope.Rise, flow: Velocity) -> Bool {
+  Pig { launch: 0, drive: 500 }.stalls(Slope { rise, run: 100_000, climbs: rise > 0 }, flow)
 }
 
 test "a pig moves at the flow less its slip" {

@@ -1,6 +1,7 @@
 // A line's elevation profile: straight segments between surveyed points.
 import csv
 import ./records
+import ./slope { Slope }
 import ./units { BadInput, Distance, Elevation }
 
 // A vertical riser whose figures were rounded may seem to rise this much more than its length.
@@ -8,9 +9,9 @@ const riser_allowance = units.mm_per_metre
 
 pub data Station { distance: Distance, elevation: Elevation }
 
-// Segment i runs from station i to station i + 1.
-pub type Profile { pub readonly stations: List<Station> }
-  claim @stations.size >= 2
+// Segment i runs from station i to station i + 1, and has slope i.
+pub type Profile { pub readonly stations: List<Station>, pub readonly slopes: List<Slope> }
+  claim @stations.size >= 2 and @slopes.size == @stations.size - 1
   claim every i in 1..@stations.size { @stations[i - 1].distance < @stations[i].distance }
   claim every station in @stations { station.distance <= @stations[@stations.size - 1].distance }
   claim is_long_enough(@stations)
@@ -63,7 +64,8 @@ pub fn Profile.new(take stations: List<Station>) -> Profile {
     }
   }
 
-  Profile { stations }
+  slopes = List.filled_by(stations.size - 1, i => slope.of_segment(stations, i))
+  Profile { stations, slopes }
 }
 
 pub fn Profile.start(self) -> Distance { @stations[0].distance }

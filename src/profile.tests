@@ -18,6 +18,14 @@ test "a station belongs to the segment that starts there" {
   expect [0, 9_999, 10_000, 29_999].map(mm => line.segment_at(mm)) == [0, 0, 1, 1]
 }
 
+test "each segment has a slope, however short" {
+  expect parse("{header}0,0\n0.001,1\n30,0\n40,0\n").slopes == [
+    Slope { rise: 1000, run: 1, climbs: true },
+    Slope { rise: -1000, run: 29_999, climbs: false },
+    Slope { rise: 0, run: 10_000, climbs: false },
+  ]
+}
+
 test "what isn't a line is refused" {
   expect refusal("{header}0,0\n") == "a line needs at least two points"
   expect refusal("{header}0,0\n5,0\n4,0\n") == "distances must increase, but 4 m comes after 5 m"

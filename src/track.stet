@@ -142,15 +142,14 @@ fn next_leg(pig: Pig, line: Profile, grid: Grid, from: Point) -> Leg? {
   }
 
   place = place_of(line, grid, from)
-  (behind, ahead) = (line.stations[place.segment], line.stations[place.segment + 1])
   flow = grid.at(place.row, place.column).velocity
   deadline = grid.times.cell_end(place.row, grid.times.last())
-  if pig.stalls(behind, ahead, flow) {
+  if pig.stalls(line.slopes[place.segment], flow) {
     return Leg { from, to: Point { ..from, time: deadline }, place, speed: 0, is_stalled: true }
   }
 
   if flow <= 0 { return none }
-  goal = grid.distances.cell_end(place.column, ahead.distance)
+  goal = grid.distances.cell_end(place.column, line.stations[place.segment + 1].distance)
   speed = pig.speed(flow)
   Leg { from, to: advance(from, speed, goal, deadline), place, speed, is_stalled: false }
 }
