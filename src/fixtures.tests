@@ -1,15 +1,18 @@
 // Small lines and simulations, for the tests of several modules.
 import ./profile { Profile, Station }
 import ./simulation { Grid, Sample }
+import ./slope { Length }
 
 pub const second = 1_000_000
 
 // Stations are a kilometre apart, and elevations are in metres.
-pub fn line_of(elevations: [Int]) -> Profile {
-  Profile.new(List.filled_by(elevations.size, i => Station {
+pub fn line_of(elevations: [Int], slope_over: Length = slope.as_surveyed) -> Profile {
+  stations = List.filled_by(elevations.size, i => Station {
     distance: i * 1_000_000,
     elevation: elevations[i] * 1000,
-  }))
+  })
+
+  Profile.new(stations, slope_over)
 }
 
 // Takes a row of velocities for each time. Columns are `spacing` apart, and rows `step` apart.

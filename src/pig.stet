@@ -39,7 +39,7 @@ pub fn drive_needed(slope: Slope, flow: Velocity) -> i128 {
       == (slope.climbs and slope.rise * 10_000_000_000 > slope.run * drive * flow * flow)
   }
 
-  if not slope.climbs { return 0 }
+  if not slope.climbs or slope.rise <= 0 { return 0 }
   (rise, run) = (i128(slope.rise), i128(slope.run))
   (rise * whole * 1000 * 1000 - 1) / (run * flow * flow) + 1  // This rounds up.
 }

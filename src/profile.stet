@@ -1,7 +1,7 @@
 // A line's elevation profile: straight segments between surveyed points.
 import csv
 import ./records
-import ./slope { Slope }
+import ./slope { Length, Slope }
 import ./units { BadInput, Distance, Elevation }
 
 // A vertical riser whose figures were rounded may seem to rise this much more than its length.
@@ -27,15 +27,20 @@ spec fn is_long_enough(stations: [Station]) -> Bool {
 data Row { distance_m: units.DistanceInMetres, elevation_m: units.ElevationInMetres }
 Row is csv.Csv
 
-pub fn parse(text: Str) -> Profile {
+pub fn parse(text: Str, slope_over: Length = slope.as_surveyed) -> Profile {
   rows = records.decode<Row>(text)
-  Profile.new(rows.map(row => Station {
+  stations = rows.map(row => Station {
     distance: units.distance(row.distance_m),
     elevation: units.elevation(row.elevation_m),
-  }))
+  })
+
+  Profile.new(stations, slope_over)
 }
 
-pub fn Profile.new(take stations: List<Station>) -> Profile {
+pub fn Profile.new(
+  take stations: List<Station>,
+  slope_over: Length = slope.as_surveyed,
+) -> Profile {
   claim succeeds
     == (stations.size >= 2
       and every i in 1..stations.size { stations[i - 1].distance < stations[i].distance }
@@ -64,7 +69,7 @@ pub fn Profile.new(take stations: List<Station>) -> Profile {
     }
   }
 
-  slopes = List.filled_by(stations.size - 1, i => slope.of_segment(stations, i))
+  slopes = List.filled_by(stations.size - 1, i => slope.of_segment(stations, i, slope_over))
   Profile { stations, slopes }
 }
 

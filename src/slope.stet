@@ -1,16 +1,39 @@
 // How steep each segment of a profile is, for a pig.
 import ./profile { Station }
-import ./units { Distance }
+import ./units { Distance, Elevation }
 
 // These are in millimetres.
 pub type Length = Distance where it > 0
 pub type Rise = Int where -200_000_000_000 <= it <= 200_000_000_000
 
-// The gradient is rise / run. A pig may only pause on a segment that climbs.
+// No segment is shorter than this, so each keeps its own gradient.
+pub const as_surveyed: Length = 1
+
+// The gradient is rise / run, and may be that of a longer stretch than the segment. `climbs` is
+// always about the segment itself, since a pig mustn't pause on one that doesn't.
 pub data Slope { rise: Rise, run: Length, climbs: Bool }
 
-pub fn of_segment(stations: [Station], segment: Size) -> Slope {
+// A segment that's shorter than `least` takes the gradient of a stretch around its middle.
+pub fn of_segment(stations: [Station], segment: Size, least: Length) -> Slope {
   (from, to) = (stations[segment], stations[segment + 1])
-  rise = to.elevation - from.elevation
-  Slope { rise, run: to.distance - from.distance, climbs: rise > 0 }
+  climbs = to.elevation > from.elevation
+  if to.distance - from.distance >= least {
+    return Slope { rise: to.elevation - from.elevation, run: to.distance - from.distance, climbs }
+  }
+
+  (inlet, outlet) = (stations[0].distance, stations[stations.size - 1].distance)
+  run = min(least, outlet - inlet)
+  start = (from.distance + to.distance - run).floor_div(2).clamp(inlet, outlet - run)
+  Slope { rise: elevation_at(stations, start + run) - elevation_at(stations, start), run, climbs }
+}
+
+// To the nearest millimetre, with halves going to the higher.
+fn elevation_at(stations: [Station], distance: Distance) -> Elevation {
+  ahead = stations.partition_point(station => station.distance < distance)
+  to = stations[ahead]
+  if to.distance == distance { return to.elevation }
+  from = stations[ahead - 1]
+  rise: i128 = to.elevation - from.elevation
+  run: i128 = to.distance - from.distance
+  Elevation(from.elevation + (2 * rise * (distance - from.distance) + run).floor_div(2 * run))
 }

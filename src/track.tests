@@ -54,6 +54,22 @@ test "rounding in a fine survey of a 4.9% climb stalls a pig that can climb 5%" 
     == ending
 }
 
+test "a pig doesn't stall on a segment that's level or falls, however steep its stretch" {
+  // Each segment's stretch is the whole line, which climbs at 10%.
+  line = line_of([0, each(0, -10), 200], slope_over: 2_000_000)
+  grid = grid_of([[1000, 1000], [1000, 1000]], 5000 * second, spacing: 2_000_000)
+  expect corners(follow(Pig { launch: 0, slip: 0 }, line, grid))
+    == [(1000, 1000), (2500, 1000), (5000, 1000)]
+}
+
+test "with no forward flow, it's the segment as surveyed that holds a pig or ends its track" {
+  low = each(0, -3000)
+  grid = grid_of([[low, low], [low, low]], 200 * second, spacing: 2_000_000)
+  (elevations, ending) = each(([0, 1, -200], Ending.out_of_time), ([0, 0, 200], Ending.no_flow))
+  expect follow(Pig { launch: 0 }, line_of(elevations, slope_over: 2_000_000), grid).ending
+    == ending
+}
+
 test "steps of less than a millimetre add up" {
   grid = grid_of(List.filled_by(1001, _ => [50, 50]), second / 100)
   track = follow(Pig { launch: 0, slip: 0 }, line_of([0, 0]), grid)
