@@ -1,9 +1,10 @@
-// Reads a pig or a plan as it's given on the command line, as in 1h30m,slip=8,drive=2.5.
+// Reads the options that say how pigs are run, such as a pig's 1h30m,slip=8,drive=2.5.
 import time
 import ./axis { Axis }
 import ./meeting { Gap }
 import ./pig { Drive, Pig, Slip }
 import ./plan { Plan, Step, max_trials }
+import ./slope { Length }
 import ./units { BadInput, Percent, Time }
 
 // The pig has to be launched within the simulation's `times`.
@@ -16,6 +17,12 @@ pub fn parse(text: Str, times: Axis) -> Pig {
 // So do all of a plan's trials.
 pub fn parse_plan(text: Str, times: Axis) -> Plan {
   read_plan(text, times) catch e { fail refusal("--plan {text}: {e.message}") }
+}
+
+pub fn parse_slope_over(given: Str?) -> Length {
+  text = given else return slope.as_surveyed
+  parse_length(text)
+    else fail refusal("--slope-over {text}: expected a number of metres from 0.001 to 100,000,000")
 }
 
 fn read_pig(text: Str, times: Axis) -> Pig {
@@ -123,10 +130,11 @@ fn parse_sixtieths(text: Str) -> Int? {
 fn parse_step(text: Str) -> Step? { Step.of(try parse_time(text)) }
 fn parse_slip(text: Str) -> Slip? { Slip.of((try Percent.read(text.trim_suffix("%"))).units) }
 fn parse_drive(text: Str) -> Drive? { Drive.of((try Percent.read(text.trim_suffix("%"))).units) }
+fn parse_gap(text: Str) -> Gap? { Gap.of(try parse_length(text)) }
 
-fn parse_gap(text: Str) -> Gap? {
+fn parse_length(text: Str) -> Length? {
   metres = try text.to_float()
-  Gap.of(try (metres * F64(units.mm_per_metre)).round().to_int())
+  Length.of(try (metres * F64(units.mm_per_metre)).round().to_int())
 }
 
 fn refusal(why: Str) -> BadInput { BadInput { message: why } }

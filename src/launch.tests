@@ -94,3 +94,10 @@ test "a plan that's out of range is refused" {
   expect why_not("60,until=60,every=1,slip=100").starts_with("slip is a percentage")
   expect why_not("60,until=60,every=1,drive=-1").starts_with("drive is a percentage")
 }
+
+test "a least length is rounded to a millimetre before its limits are checked" {
+  expect parse_slope_over(none) == 1
+  expect parse_slope_over(each("0.0005", "0.001", "0.0014")) == 1
+  expect parse_slope_over(each("2.4996", "2.5", "25e-1")) == 2500
+  expect parse_slope_over(each("1e8", "100000000.0004")) == 100_000_000_000
+}

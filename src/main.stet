@@ -19,6 +19,7 @@ data Options {
   simulation: cli.File,         // CSV with time_s, distance_m, holdup and velocity_m_s
   pigs: List<Text>,             // launch a pig, as in 30m or 1h,slip=8,drive=2.5
   plan: Text?,                  // print a table of launches, as in 0,until=2h,every=10m,gap=500
+  slope_over: Text?,            // judge each slope over at least this length
   out: cli.File?,               // where to save the chart, in place of standard output
   width: layout.Width = 1200,   // in pixels
   height: layout.Height = 800,  // in pixels
@@ -29,6 +30,7 @@ Options is cli.Cli {
   simulation as "SIMULATION",
   pigs as "-p --pig TIME",
   plan as "--plan TIMES",
+  slope_over as "--slope-over METRES",
   out as "-o --out FILE"
 }
 
@@ -95,7 +97,8 @@ fn run(options: Options) {
   claim never uses Stdout except [io.save_or_print, io.write_stdout]
   claim never uses files except [io.read, io.stat, io.is_same_file, io.save_or_print]
 
-  line = load(options.profile, profile.parse)
+  slope_over = launch.parse_slope_over(options.slope_over)
+  line = load(options.profile, text => profile.parse(text, slope_over))
   grid = load(options.simulation, text => simulation.parse(text, line))
   var tracks = options.pigs.map(pig => track.follow(launch.parse(pig, grid.times), line, grid))
   wanted = read_plan(options.plan, grid.times)

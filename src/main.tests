@@ -589,3 +589,168 @@ test "only a second --plan is refused, and the help doesn't invite one" with sce
     expect run_command("--help").stdout.count("can be repeated") == 1
   })
 }
+
+test "a least length evens out the rounding in a fine survey" with scenarios {
+  with_tool(() => {
+    points = List.filled_by(17, i => "{i * 250}e-3,{(i * 49 + 2) / 4}e-3").join("\n")
+    write_flows(points, [(0, 1), (10_000, 1)], length: 4)
+    expect run_command("line.csv flow.csv --slope-over 2 --plan 0,until=0,every=1,slip=0")
+      == CommandResult {
+        stdout: table_with("0,clear,4,4,0,,4.9"),
+        stderr: """
+          pig 1: launched at 0:00:00, with 0% slip and 5% drive
+            arrives at 0:00:04
+          plan: clear from 0:00:00 to 0:00:00
+
+          """,
+      }
+  })
+}
+
+const wobble = "0,0\n100,0\n101,0.1\n102,0\n200,0"
+
+test "a wobble in a level stretch needs no drive" with scenarios {
+  with_tool(() => {
+    write_flows(wobble, [(0, 1), (10_000, 1)], length: 200)
+    trials = "--plan 0,until=60,every=60,slip=0,drive=0"
+    expect run_command("line.csv flow.csv --slope-over 10 {trials} {small}") == CommandResult {
+      stdout: table_with("0,clear,200,200,0,,0\n60,clear,260,200,0,,0"),
+      stderr: """
+        pig 1: launched at 0:00:00, with 0% slip and 0% drive
+          arrives at 0:03:20
+        plan: clear from 0:00:00 to 0:01:00
+
+        """,
+    }
+  })
+}
+
+test "a wobble still holds a pig that has no flow" with scenarios {
+  with_tool(() => {
+    write_flows(wobble, [(0, 1), (201, 0), (399, 1), (1000, 1)], length: 200)
+    trials = "--plan 0,until=100,every=100,slip=0,drive=0"
+    expect run_command("line.csv flow.csv --slope-over 10 {trials}") == CommandResult {
+      stdout: table_with("0,stalls,400,200,200,,\n100,no_flow,101,0.5,0,,"),
+      stderr: "plan: no launch is clear\n",
+    }
+  })
+}
+
+const rising_flow: List<(Int, Int)> = [(0, 1), (3000, 2), (6000, 2)]
+
+test "a climb that's just the least length keeps its gradient" with scenarios {
+  with_tool(() => {
+    write_flows("0,0\n1000,0\n1100,10\n2000,10", rising_flow)
+    expect run_command("line.csv flow.csv --slope-over 100 --plan 0,until=500,every=500,slip=0")
+      == CommandResult {
+        stdout: table_with("0,stalls,2000,2000,500,,10\n500,clear,2000,2000,0,,2.5"),
+        stderr: """
+          pig 1: launched at 0:08:20, with 0% slip and 5% drive
+            arrives at 0:33:20
+          plan: clear from 0:08:20 to 0:08:20
+
+          """,
+      }
+  })
+}
+
+test "the least length applies to fixed pigs and to trials" with scenarios {
+  with_tool(() => {
+    write_flows("0,0\n1000,10\n1010,13\n2000,22.9", rising_flow)
+    trials = "--plan 1000,until=1500,every=500,slip=0"
+    expect run_command("line.csv flow.csv --slope-over 50 --pig 0,slip=0,drive=5 {trials}")
+      == CommandResult {
+        stdout: table_with("1000,clear,2250,2000,0,,1.7\n1500,clear,2500,2000,0,,1.7"),
+        stderr: """
+          pig 1: launched at 0:00:00, with 0% slip and 5% drive
+            stalls at 1000 m from 0:16:40 to 0:25:00
+            arrives at 0:33:20
+          pig 2: launched at 0:16:40, with 0% slip and 5% drive
+            arrives at 0:37:30
+          plan: clear from 0:16:40 to 0:25:00
+
+          """,
+      }
+
+    expect run_command("line.csv flow.csv {small} --slope-over 50 --pig 0,slip=0,drive=6.8").stderr
+      == "pig 1: launched at 0:00:00, with 0% slip and 6.8% drive\n  arrives at 0:29:10\n"
+  })
+}
+
+test "a stretch slides inside each end of the line" with scenarios {
+  with_tool(() => {
+    write_file("line.csv", "distance_m,elevation_m\n500,0\n510,2\n1490,11.8\n1500,14.8\n")
+    var rows = "time_s,distance_m,holdup,velocity_m_s\n"
+    for (time, flow) in [(0, 1.0), (2000, 0.5), (10_000, 0.5)] {
+      rows += "{time},500,0.3,{flow}\n{time},1500,0.3,{flow}\n"
+    }
+
+    write_file("flow.csv", rows)
+    trials = "--plan 0,until=1000,every=1000,slip=0,drive=3"
+    expect run_command("line.csv flow.csv --slope-over 100 {trials}") == CommandResult {
+      stdout: table_with("0,unfinished,10000,1490,9010,,3.9\n1000,unfinished,10000,500,9000,,15.6"),
+      stderr: "plan: no launch is clear\n",
+    }
+  })
+}
+
+test "a line shorter than the least length is one stretch, and the last length counts"
+    with scenarios {
+  with_tool(() => {
+    write_flows("0,0\n10,3\n100,4", [(0, 1), (10_000, 1)], length: 100)
+    lengths = "{each("", "--slope-over 1", "--slope-over=far")} --slope-over 5000"
+    expect run_command("line.csv flow.csv {lengths} --plan 0,until=0,every=1,slip=0")
+      == CommandResult {
+        stdout: table_with("0,clear,100,100,0,,4"),
+        stderr: """
+          pig 1: launched at 0:00:00, with 0% slip and 5% drive
+            arrives at 0:01:40
+          plan: clear from 0:00:00 to 0:00:00
+
+          """,
+      }
+  })
+}
+
+test "a least length that's refused gets no table and no chart" with scenarios {
+  with_tool(() => {
+    length = each("0.0004", "0", "-5", "100000000.001", "1e300", "inf", "nan", "", "10m")
+    outputs = each("", small, "--plan 0,until=500,every=500", "--plan 0,until=0,every=1 {small}")
+    expect run_command("line.csv flow.csv --slope-over={length} {outputs}")
+      == refused("--slope-over {length}: expected a number of metres from 0.001 to 100,000,000")
+    expect read_file_bytes("c.ppm") is none
+  })
+}
+
+test "the chart and the check for kilometres still see the line as surveyed" with scenarios {
+  with_tool(() => {
+    write_flows(wobble, [(0, 1), (10_000, 1)], length: 200)
+    command = "line.csv flow.csv {small} --pig 0,drive=10"
+    (plain, plain_chart) = (run_command(command), saved_chart())
+    expect run_command("{command} --slope-over 50") == plain and plain.exit_code == 0
+    expect saved_chart() == plain_chart
+
+    write_flows(wobble.replace("0.1", "2.001"), [(0, 1), (10_000, 1)], length: 200)
+    expect run_command("{command} --slope-over 50")
+      == refused_as_too_steep("2.001 m between 100 m and 101 m")
+  })
+}
+
+test "a length that's no longer than the shortest segment changes nothing" (route: Route)
+    with scenarios {
+  with_tool(() => {
+    var distance = 0, centimetres = 0, points = "0,0", shortest: Int = route[0].length
+    for segment in route {
+      distance += segment.length
+      centimetres += segment.length * segment.gradient
+      points += "\n{distance},{centimetres}e-2"
+      shortest = min(shortest, segment.length)
+    }
+
+    write_flows(points, [(0, 1), (20_000, 4), (100_000, 3)], length: distance)
+    command = "line.csv flow.csv {small} --pig 0 --plan 1h,until=9h,every=4h"
+    (plain, plain_chart) = (run_command(command), saved_chart())
+    expect run_command("{command} --slope-over {shortest}") == plain and plain.exit_code == 0
+    expect saved_chart() == plain_chart
+  })
+}
