@@ -2,6 +2,7 @@
 import csv
 import ./records
 import ./slope { Length, Slope }
+import ./slope_rules { is_judged }
 import ./units { BadInput, Distance, Elevation }
 
 // A vertical riser whose figures were rounded may seem to rise this much more than its length.
@@ -10,11 +11,16 @@ const riser_allowance = units.mm_per_metre
 pub data Station { distance: Distance, elevation: Elevation }
 
 // Segment i runs from station i to station i + 1, and has slope i.
-pub type Profile { pub readonly stations: List<Station>, pub readonly slopes: List<Slope> }
+pub type Profile {
+  pub readonly stations: List<Station>,
+  pub readonly slope_over: Length,
+  pub readonly slopes: List<Slope>,
+}
   claim @stations.size >= 2 and @slopes.size == @stations.size - 1
   claim every i in 1..@stations.size { @stations[i - 1].distance < @stations[i].distance }
   claim every station in @stations { station.distance <= @stations[@stations.size - 1].distance }
   claim is_long_enough(@stations)
+  claim every i in 0..@slopes.size { is_judged(@slopes[i], @stations, i, @slope_over) }
 
 // No segment is more than 1 m too short for its rise, or for its fall.
 spec fn is_long_enough(stations: [Station]) -> Bool {
@@ -45,7 +51,9 @@ pub fn Profile.new(
     == (stations.size >= 2
       and every i in 1..stations.size { stations[i - 1].distance < stations[i].distance }
       and is_long_enough(stations))
-  claim if succeeds { result.stations == stations }
+  claim if succeeds {
+    result.stations == stations and result.slope_over == slope_over
+  }
 
   if stations.size < 2 {
     fail BadInput { message: "a line needs at least two points" }
@@ -70,7 +78,7 @@ pub fn Profile.new(
   }
 
   slopes = List.filled_by(stations.size - 1, i => slope.of_segment(stations, i, slope_over))
-  Profile { stations, slopes }
+  Profile { stations, slope_over, slopes }
 }
 
 pub fn Profile.start(self) -> Distance { @stations[0].distance }

@@ -1,5 +1,6 @@
 // How steep each segment of a profile is, for a pig.
 import ./profile { Station }
+import ./slope_rules as rules
 import ./units { Distance, Elevation }
 
 // These are in millimetres.
@@ -15,6 +16,10 @@ pub data Slope { rise: Rise, run: Length, climbs: Bool }
 
 // A segment that's shorter than `least` takes the gradient of a stretch around its middle.
 pub fn of_segment(stations: [Station], segment: Size, least: Length) -> Slope {
+  proved require rules.is_a_line(stations) and segment + 1 < stations.size
+  claim never panics
+  claim rules.is_judged(result, stations, segment, least)
+
   (from, to) = (stations[segment], stations[segment + 1])
   climbs = to.elevation > from.elevation
   if to.distance - from.distance >= least {
@@ -29,6 +34,10 @@ pub fn of_segment(stations: [Station], segment: Size, least: Length) -> Slope {
 
 // To the nearest millimetre, with halves going to the higher.
 fn elevation_at(stations: [Station], distance: Distance) -> Elevation {
+  proved require rules.is_a_line(stations)
+  require stations[0].distance <= distance <= stations[stations.size - 1].distance
+  claim rules.is_elevation(result, distance, stations)
+
   ahead = stations.partition_point(station => station.distance < distance)
   to = stations[ahead]
   if to.distance == distance { return to.elevation }

@@ -145,12 +145,13 @@ spec fn is_in(place: Place, time: Int, position: Int, line: Profile, grid: Grid)
     and grid.distances.is_in_cell(position, place.column)
 }
 
+// Only a segment that climbs as surveyed can be too steep, whatever gradient it's judged to have.
 // Drive is in hundredths of a percent and flow in mm/s, which gives the factor of 10^10.
 pub spec fn is_too_steep(place: Place, pig: Pig, line: Profile, grid: Grid) -> Bool {
-  run = line.stations[place.segment + 1].distance - line.stations[place.segment].distance
+  slope = line.slopes[place.segment]
   flow = flow_at(place, grid)
   rise(place, line) > 0
-    and (flow <= 0 or rise(place, line) * 10_000_000_000 > run * pig.drive * flow * flow)
+    and (flow <= 0 or slope.rise * 10_000_000_000 > slope.run * pig.drive * flow * flow)
 }
 
 spec fn rise(place: Place, line: Profile) -> Int {
