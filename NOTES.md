@@ -1,11 +1,12 @@
 # Notes
 
 ## Open question
-Should `--slope-over` be able to stall a pig on a short segment that's level or falls? Such a segment
-can take a steep gradient from its stretch, as a dip in a noisy climb does, and the ticket compares
-that gradient with the drive. But SPEC.md says that a pig pauses only on segments that climb (rule 3
-below), and the ticket doesn't lift that. So the rule is kept: the pig passes that segment, and
-`least_drive` leaves it out. The segments around it that do climb are judged as the ticket says.
+Should `--slope-over` be able to stall a pig on a short segment that's level or falls? Such a
+segment can take a steep gradient from its stretch, as a dip in a noisy climb does, and the ticket
+compares that gradient with the drive. But SPEC.md says that a pig pauses only on segments that
+climb (rule 3 below), and the ticket doesn't lift that. So the rule is kept: the pig passes that
+segment, and `least_drive` leaves it out. The segments around it that do climb are judged as the
+ticket says.
 
 ## Rules that must always hold
 1. A pig never moves backwards, and never passes the end of the line. Its position is in whole

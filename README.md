@@ -61,13 +61,42 @@ say.
 - If the flow stops or reverses where the line doesn't climb, the pig's path ends at a cross, even
   if that's for just one sample.
 
-Each segment of the profile counts, however short, so rounding or noise in a very fine survey can
-stall a pig. Elevations are rounded to the millimetre, which gives a steady 4.9% climb with a point
-every 0.25 m some segments of 5.2%. Those stall a pig that can climb 5%. With a point every
-kilometre, the same pig passes.
-
 A pig's path is solid, so it can hide a thin slug that keeps pace with the pig. Chart without that
 pig to see what its path covers.
+
+## Fine surveys
+
+Unless you say otherwise, each segment of the profile counts, however short, so rounding or noise in
+a very fine survey can stall a pig. Elevations are rounded to the millimetre, which gives a steady
+4.9% climb with a point every 0.25 m some segments of 5.2%. Those stall a pig that can climb 5%.
+
+`--slope-over METRES` judges slopes over at least that length, for every pig and trial. It may be
+from 1 mm to 100,000 km. Here's the example line with a point every metre, and up to 20 mm of noise:
+
+    sh example/survey.sh > /tmp/survey.csv
+    out/holdup /tmp/survey.csv /tmp/flow.csv -o /tmp/chart.ppm --pig 3h,drive=3
+
+The noise holds the pig:
+
+    pig 1: launched at 3:00:00, with 5% slip and 3% drive
+      stalls at 7712 m from 4:26:21 to 6:00:00
+      is still in the line, at 7712 m, when the simulation ends at 6:00:00
+
+With `--slope-over 10`, it arrives just as it does on the plain profile:
+
+    pig 1: launched at 3:00:00, with 5% slip and 3% drive
+      arrives at 5:24:31
+
+- A segment that's at least that long keeps its own gradient. A shorter one takes the gradient of a
+  stretch of that length, centred on its middle and kept inside the line. In forward flow, that's
+  the gradient that the drive has to climb, and that a plan's `least_drive` is for.
+- A pig never stalls on a segment that's level or falls as surveyed, however steep its stretch.
+- With no forward flow, the segment as surveyed decides whether a pig waits or ends at a cross. The
+  chart and the check for kilometres use the profile as surveyed too.
+
+**A real climb that's shorter than this length will seem gentler than it is,** so a pig that's shown
+to pass it may really stall there. With `--slope-over 100`, a 10 m climb of 30% in a level line
+counts as 3%. Choose the shortest length that evens out the noise.
 
 ## Planning a launch
 
@@ -129,6 +158,10 @@ Proved of the input:
 - A profile is accepted just if it has two points or more at rising distances, and no segment is
   more than 1 m too short for its rise or fall. It keeps those points, and no chart or track is made
   from any other profile. Which segment a refusal names is only tested.
+- Each segment has its own gradient if it's at least the `--slope-over` length, and otherwise that
+  of its stretch, rounded as NOTES.md says. Working that out never panics. A length that's no longer
+  than the shortest segment leaves every gradient as it is without the option. That the chart, table
+  and report are then the same, byte for byte, is only tested.
 - A grid that's accepted has exactly the samples that it was given, each at the row and column of
   its own time and distance. That every full grid is accepted is only tested.
 
@@ -137,7 +170,8 @@ Proved, for every track that's worked out from a profile and a grid:
   end of the line.
 - It's never faster than the flow of the sample that's nearest in time and distance, with reverse
   flow counted as none. It moves at that flow less its slip, rounded as NOTES.md says.
-- It stands still exactly where a climb is too steep for its drive, and so never off a climb.
+- It stands still exactly where a segment climbs as surveyed, and either there's no forward flow or
+  the segment's gradient, as above, is too steep for its drive. So it never does off a climb.
 - Its track ends only at the outlet, at the end of the simulation, or where there's neither forward
   flow nor a climb. Working it out always finishes, and never panics.
 - The stalls that the report and the chart are given are exactly its pauses, in order. Each is on a
@@ -176,9 +210,10 @@ that the table's refuses an input or the chart's file.
 Checked at run time: that the frames, ticks, labels and color bar stay inside the picture, and that
 the bar only colors a holdup from 0 to 1.
 
-Only tested: reading the files, `--pig` and `--plan`, that the grid covers the line, the warning
-when it's over twice as long, the labels, the legend, the windows' bars, that pigs' numbers and
-stalls can be seen among other pigs, the elevation strip, the PPM's bytes, the table's text and the
-report's wording. Tracks and meetings are also compared with stepped models. The plot's pixels are
-compared with a plain one, on uneven grids that are longer and shorter than the line. Nothing here
-has been compared with a real pig run.
+Only tested: reading the files, `--pig`, `--plan` and `--slope-over`, that the length that's read is
+the one that's used, that the grid covers the line, the warning when it's over twice as long, the
+labels, the legend, the windows' bars, that pigs' numbers and stalls can be seen among other pigs,
+the elevation strip, the PPM's bytes, the table's text and the report's wording. Slopes, tracks and
+meetings are also compared with stepped models. The plot's pixels are compared with a plain one, on
+uneven grids that are longer and shorter than the line. Nothing here has been compared with a real
+pig run.

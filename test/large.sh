@@ -17,6 +17,17 @@ awk 'BEGIN {
 [ "$(grep -c 'stalls at' report)" -eq 0 ]
 [ "$(wc -c < chart.ppm)" -eq $((17 + 4000 * 3000 * 3)) ]
 
+# Rounding gives some segments 3.75%, where the line's steepest gradient is 3.125%. A pig with 3.2%
+# drive in a flow of 1 m/s stalls on them, but not if slopes are judged over 10 m or more.
+printf '%s\n' time_s,distance_m,holdup,velocity_m_s 0,0,0,1 0,16000,0,1 2e4,0,0,1 2e4,16000,0,1 \
+  > steady.csv
+for case in '0.08 unfinished,3.75' '10 clear,3.13' '100000000 clear,0'; do
+  set -- $case
+  "$PROGRAM" line.csv steady.csv --slope-over "$1" --plan 0,until=0,every=1,drive=3.2 \
+    > table 2> report
+  [ "$(tail -n 1 table | cut -d, -f 2,7)" = "$2" ]
+done
+
 # The widest and the tallest picture. One sample in the million is full, and it shows in both.
 awk -F, -v OFS=, 'NR > 1 { $3 = NR == 500777 } 1' flow.csv > slug.csv
 for size in '10000 400' '640 10000'; do

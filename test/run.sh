@@ -37,3 +37,12 @@ cmp flow.csv kept.csv
 sed -n '/^    launch_s,/,/^$/s/^    //p' "$example/../README.md" | cmp - table
 grep -B 2 '^    plan: ' "$example/../README.md" | cut -c 5- > shown
 tail -n 3 report | cmp - shown
+
+# README.md shows that a survey's noise holds a pig, unless slopes are judged over 10 m.
+sh "$example/survey.sh" > survey.csv
+"$PROGRAM" survey.csv flow.csv -o noisy.ppm --pig 3h,drive=3 2> noisy
+"$PROGRAM" survey.csv flow.csv -o judged.ppm --pig 3h,drive=3 --slope-over 10 2> judged
+sed -n '/^    pig 1: .* 3% drive$/,/^$/s/^    //p' "$example/../README.md" > shown
+cat noisy judged | cmp - shown
+"$PROGRAM" "$example/profile.csv" flow.csv -o plain.ppm --pig 3h,drive=3 2> plain
+cmp judged plain
