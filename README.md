@@ -91,6 +91,8 @@ With `--slope-over 10`, it arrives just as it does on the plain profile:
   stretch of that length, centred on its middle and kept inside the line. In forward flow, that's
   the gradient that the drive has to climb, and that a plan's `least_drive` is for.
 - A pig never stalls on a segment that's level or falls as surveyed, however steep its stretch.
+- The foot of a hill steepens over that length. So as the flow rises, a pig may creep up it in
+  several stalls, where the plain profile has one.
 - With no forward flow, the segment as surveyed decides whether a pig waits or ends at a cross. The
   chart and the check for kilometres use the profile as surveyed too.
 
