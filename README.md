@@ -153,13 +153,13 @@ other either.
 
 ## What's proved, and what's tested
 
-The proofs begin once the files have been read into numbers, and end before any line is drawn or any
-text is written.
+The proofs begin once the files and options have been read and rounded, and end before any line is
+drawn or any text is written. So printing and drawing the answers below is only tested.
 
 Proved of the input:
-- A profile is accepted just if it has two points or more at rising distances, and no segment is
-  more than 1 m too short for its rise or fall. It keeps those points, and no chart or track is made
-  from any other profile. Which segment a refusal names is only tested.
+- A profile is accepted if it has two points or more at rising distances, and no segment is more
+  than 1 m too short for its rise or fall. Its points are kept as they are. Any other profile gets
+  no chart and no pig's run. Which segment a refusal names is only tested.
 - Each segment has its own gradient if it's at least the `--slope-over` length, and otherwise that
   of its stretch, rounded as NOTES.md says. Working that out never panics. A length that's no longer
   than the shortest segment leaves every gradient as it is without the option. That the chart, table
@@ -167,26 +167,24 @@ Proved of the input:
 - A grid that's accepted has exactly the samples that it was given, each at the row and column of
   its own time and distance. That every full grid is accepted is only tested.
 
-Proved, for every track that's worked out from a profile and a grid:
+Proved of every pig's run:
 - A pig starts at the inlet at its launch time, never jumps or moves backwards, and never passes the
   end of the line.
 - It's never faster than the flow of the sample that's nearest in time and distance, with reverse
-  flow counted as none. It moves at that flow less its slip, rounded as NOTES.md says.
-- It stands still exactly where a segment climbs as surveyed, and either there's no forward flow or
-  the segment's gradient, as above, is too steep for its drive. So it never does off a climb.
-- Its track ends only at the outlet, at the end of the simulation, or where there's neither forward
+  flow counted as none. It moves at that flow less its slip, rounded up to a whole mm/s.
+- It only pauses on a segment that climbs as surveyed. There it pauses while there's no forward flow
+  or the segment's gradient is too steep for its drive, and at no other time.
+- Its path ends only at the outlet, at the end of the simulation, or where there's neither forward
   flow nor a climb. Working it out always finishes, and never panics.
-- The stalls that the report and the chart are given are exactly its pauses, in order. Each is on a
-  climb, and none is missed or split in two. Printing and drawing them is only tested.
+- Its list of stalls has exactly its pauses, in order. None is missed or split in two.
 
-Proved of a plan:
+Proved of a plan, for the launches that it tries and not for those in between:
 - It has a trial for the first time and for each step up to `until`, in order, with its slip and
   drive.
-- A trial is called clear just if it arrives without a stall, and is never closer than the gap to a
-  fixed pig at any microsecond when both are in the line.
-- It's said to meet a pig just if it's ever closer than that, and the first such pig is the one
-  given. Telling `no_flow`, `unfinished` and `stalls` apart, and adding up the stalls, are only
-  tested.
+- A trial's result is `meets` exactly when it comes closer than the gap to a fixed pig, at any
+  microsecond when both are in the line. The pig that's named is the lowest-numbered that it meets.
+- It's `clear` exactly when it meets no pig, and arrives without a stall. Telling `no_flow`,
+  `unfinished` and `stalls` apart, and adding up the stalls, are only tested.
 - With its least drive or more, a launch arrives without a stall, and with any less it doesn't. If
   it has no least drive, no allowed drive would do.
 - The windows are exactly the unbroken runs of clear trials, in order. The choice is the middle of
@@ -195,19 +193,20 @@ Proved of a plan:
   are only tested.
 
 Proved of the picture:
-- Every distance and time maps to a pixel inside it. The plot's spans are spread evenly over its
-  pixels, and in order. That those spans are the line's and the simulation's is only tested.
+- Every distance and time maps to a pixel inside it, evenly and in order along each axis. That the
+  axes cover the whole line and the whole simulation is only tested.
 - A point of a pig's path or of a stall is placed inside the picture, and within a fiftieth of a
   pixel of its distance and time. Choosing the points and joining them is only tested.
-- On any grid, each sample that's on the plot has a pixel whose holdup is at least its own, up to
-  full. So a slug that's smaller than a pixel isn't lost, though a pig's path may be drawn over it.
-  That a pixel is no wetter than it should be, and that wetter looks darker, are only tested.
+- When the holdup is painted, each sample on the plot gets a pixel that's at least as wet, up to
+  full. So a slug isn't lost for being smaller than a pixel. But a pig's path, stall, cross or
+  number may then be drawn over it. That nothing else hides it, that a pixel is no wetter than it
+  should be, and that wetter looks darker, are only tested.
 - Holdup below 0 is held at 0 and above 1 at 1, and any other is left alone. Painting the plot only
   colors a holdup from 0 to 1, and never panics.
 
-Also proved: the chart and the table are each only written after their destination has passed a
-check. That the chart's refuses an input or a terminal, with `-o` or without, is only tested. So is
-that the table's refuses an input or the chart's file.
+Also proved: the chart and the table are only written after a check of where they're going. What the
+checks refuse is only tested: an input or a terminal for the chart, and an input or the chart's file
+for the table.
 
 Checked at run time: that the frames, ticks, labels and color bar stay inside the picture, and that
 the bar only colors a holdup from 0 to 1.
@@ -215,7 +214,7 @@ the bar only colors a holdup from 0 to 1.
 Only tested: reading the files, `--pig`, `--plan` and `--slope-over`, that the length that's read is
 the one that's used, that the grid covers the line, the warning when it's over twice as long, the
 labels, the legend, the windows' bars, that pigs' numbers and stalls can be seen among other pigs,
-the elevation strip, the PPM's bytes, the table's text and the report's wording. Slopes, tracks and
+the elevation strip, the PPM's bytes, the table's text and the report's wording. Slopes, paths and
 meetings are also compared with stepped models. The plot's pixels are compared with a plain one, on
 uneven grids that are longer and shorter than the line. Nothing here has been compared with a real
 pig run.
