@@ -1,5 +1,70 @@
 # Reviews
 
+## 2027-01-07, at 2e80bed
+
+A second review, mostly of the picture, since the first checked the tables and reports. **One bug
+found,** and four more cases for the owner.
+
+### The bug: a pig that stalls often has its number far from its path, even on another pig's
+**Input.** A steady 6% climb, in a flow that surges:
+
+    printf 'distance_m,elevation_m\n0,0\n10000,600\n' > climb.csv
+    awk 'BEGIN {
+      print "time_s,distance_m,holdup,velocity_m_s"
+      for (t = 0; t <= 14400; t += 200)
+        for (x = 0; x <= 10000; x += 10000) print t "," x ",0.3," (t % 400 ? 0.8 : 1.5)
+    }' > surge.csv
+    tmp/main climb.csv surge.csv -o chart.ppm --pig 1h --pig 0,drive=10
+
+Pig 1 stalls 27 times and is still in the line at the end. Pig 2 arrives without a stall. The
+reports say so, rightly.
+
+**Right answer.** The 1 is on pig 1's path or next to it, and there's free room all along both
+sides. NOTES.md says that a pig's number is on its path, and "if the path has no room, the number is
+beside it".
+
+**What it did.** The 1 is at pixel (877, 468), which is 7.9 km and 2:00:00, when pig 1 is at 2.6 km.
+That's about 250 pixels from the nearest point of its path, and squarely on pig 2's. So the clear
+path has both numbers, the stalling one has none, and the chart shows pig 1 arriving freely.
+
+This isn't case 6 of the first review, where the number is beside its own pig, as NOTES.md allows.
+It needs no second pig: with just `--pig 1h`, the number floats in an empty part of the plot. It
+also happens to a pig that ends at a cross, and to one that arrives. For that, run the loop to 43200
+by 60, with `t % 120`, and give just `--pig 1h`: the number is about 85 pixels above the path. Of
+1,500 random charts of one pig, 59 had the number over 40 pixels from its path.
+
+### What else was tried
+- **Pixels.** In those 1,500 charts, in three sizes and on uneven grids, 300 pixels of each plot
+  matched a separate model of the holdup's color. Each reported stall and cross was drawn at its
+  place and time, and each pig had a number.
+- **Text.** Repeated column names together with spaces, a byte-order mark, blank rows or bytes that
+  aren't UTF-8, and 26 more ways to write a pig. None was misread.
+- **Saving.** A refused or stopped run leaves the old chart whole, though one that's stopped while
+  saving leaves a hidden `.saving~` file. Four runs at once to one file left one whole chart. A
+  file's permissions and a dangling link are kept.
+- **Size,** on 4 cores. 10,000 trials among 20 fixed pigs on the example's survey took 10 s. A
+  noisy profile of a million points took 2 s. 24 pigs with 79,000 stalls in all took 1 s, or 13 s
+  in a picture 10,000 wide.
+
+### For the owner to decide
+README.md or NOTES.md allows each of these. The worst is first. All use the output of
+example/simulate.sh.
+
+1. **`--slope-over` can hide a vertical riser, with no warning from the program.** Take the points
+   (0, 0), (15970, 0) and (16000, 30), with `--plan 3h,until=3h,every=1`. With `--slope-over 10` the
+   pig sticks at the riser, and needs a drive of 16. With 100 it's `clear`, and needs 4.8. The
+   ticket asks for this and README.md warns of it, but a rise of 30 m is no survey's noise. Should a
+   short segment that rises so far get a warning?
+2. **A simulation that starts from rest can close a whole plan.** On the example's profile, `--pig
+   0,drive=15 --plan 2h,until=4h,every=1h,drive=10` has three clear trials. Set the velocities at
+   time 0 to 0, and pig 1 ends at a cross at the inlet, though the flow is back in a minute. Every
+   trial then `meets` it. Should a pig wait at the inlet for the flow to start?
+3. **Reports and warnings can be lost with exit 0.** With `--pig 45m -o chart.ppm 2> /dev/full`, the
+   chart is saved and the report is lost. A lost chart or table gives exit 1. Should a lost report?
+4. **A level line with both files in kilometres gets a wrong answer,** as README.md says. With the
+   points (0, 0) and (16, 0), and the simulation's distances divided by 1,000, `--pig 0` "arrives at
+   0:00:08", in place of 3:03:52. Should a line of only a few metres get a warning?
+
 ## 2027-01-07, at 328ed34
 
 **No bug found.** There are six cases for the owner to decide, below.
