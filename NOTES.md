@@ -1,13 +1,5 @@
 # Notes
 
-## Open question
-Should `--slope-over` be able to stall a pig on a short segment that's level or falls? Such a
-segment can take a steep gradient from its stretch, as a dip in a noisy climb does, and the ticket
-compares that gradient with the drive. But SPEC.md says that a pig pauses only on segments that
-climb (rule 3 below), and the ticket doesn't lift that. So the rule is kept: the pig passes that
-segment, and `least_drive` leaves it out. The segments around it that do climb are judged as the
-ticket says.
-
 ## Rules that must always hold
 1. A pig never moves backwards, and never passes the end of the line. Its position is in whole
    millimetres.
@@ -36,7 +28,8 @@ ticket says.
   whole of a shorter line. The elevations at its ends are rounded to the nearest millimetre, with
   halves going to the higher.
 - That gradient only counts in forward flow. With none, the segment as surveyed decides between a
-  stall and a cross.
+  stall and a cross. On a segment that's level or falls as surveyed it never counts, even for
+  `least_drive`.
 - `--slope-over` is a bare number, which is rounded before its limits are checked. If it's repeated,
   only the last is read, so an earlier one needn't be valid.
 - A pig's path is solid, and about 5 pixels wide. Holdup doesn't show through it.
