@@ -46,3 +46,10 @@ sed -n '/^    pig 1: .* 3% drive$/,/^$/s/^    //p' "$example/../README.md" > sho
 cat noisy judged | cmp - shown
 "$PROGRAM" "$example/profile.csv" flow.csv -o plain.ppm --pig 3h,drive=3 2> plain
 cmp judged plain
+
+# A window stops short of a fixed pig's launch, though the trials on both sides of it are clear.
+"$PROGRAM" "$example/profile.csv" flow.csv --pig 3h15m --plan 2h30m,until=4h,every=30m \
+  > table 2> report
+[ "$(grep -c ',clear,' table)" -eq 4 ]
+grep -q '^pig 2: launched at 2:30:00,' report
+[ "$(sed -n 's/^plan: clear from //p' report | tr '\n' ,)" = '2:30:00 to 3:00:00,3:30:00 to 4:00:00,' ]
