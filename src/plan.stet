@@ -48,6 +48,15 @@ pub fn Plan.run(self, fixed: [Track], line: Profile, grid: Grid) -> Findings {
     rules.is_clear(track.follow(pig, line, grid), fixed, @gap, grid)
   }
 
+  // Nobody is told to launch at a time when a fixed pig is leaving the inlet.
+  claim every found in result.windows {
+    every other in fixed {
+      if other.start.position == line.start() and other.start.carry == 0 {
+        other.start.time < found.opens or found.closes < other.start.time
+      }
+    }
+  }
+
   trials = parallel.filled_by(@trial_count(), i => {
     trial.run(Pig { ..@first, launch: @first.launch + i * @step }, fixed, @gap, line, grid)
   })
