@@ -15,6 +15,7 @@
    fixed pig.
 9. With its least drive a launch arrives without a stall, and with any less it doesn't.
 10. A `--slope-over` that's no longer than the shortest segment changes no chart, table or report.
+11. No window holds a fixed pig's launch time.
 
 ## Other rules
 - Slip is a share of the flow, below 100%, and not a speed.
@@ -72,9 +73,10 @@
   then they do.
 - A trial that ends at a cross stays there for the meeting check, just as a fixed pig does.
 - A trial's `end_m` is as the profile measures it, and not from the inlet.
-- A window's times are printed to the nearest second, as in a pig's report. The table's are exact.
-- A window is a green bar between the time axis and its numbers, at least 3 pixels tall. The legend
-  only explains the bar if there is one.
+- A window's times are printed to the nearest second, as in a pig's report, so an end may print as
+  the launch of a fixed pig that's under a second outside it. The table's are exact.
+- A window is a green bar between the time axis and its numbers, at least 3 pixels tall. Bars that
+  are close together merge. The legend only explains the bar if there is one.
 - The table is never written to an input or to the chart's file, even if that's /dev/null. It may go
   to a terminal, even one that an input is read from.
 - The chart is written first, then the table, and then the reports. If one of the first two can't be

@@ -136,9 +136,9 @@ A trial meets a fixed pig if they're ever less than `gap` apart while both are i
 arrival, and one that ends at a cross stays there until the simulation ends. Meeting changes
 nobody's path.
 
-A window is an unbroken run of clear trials. The middle launch of the window with the most trials is
-chosen, and ties go to the earlier. It's reported and drawn as the last pig, and the windows follow
-on standard error:
+A window is an unbroken run of clear trials. A fixed pig's launch between two trials breaks the run,
+so no window holds one. The middle launch of the window with the most trials is chosen, and ties go
+to the earlier. It's reported and drawn as the last pig, and the windows follow on standard error:
 
     pig 2: launched at 3:00:00, with 5% slip and 10% drive
       arrives at 5:24:31
@@ -187,10 +187,12 @@ Proved of a plan, for the launches that it tries and not for those in between:
   `unfinished` and `stalls` apart, and adding up the stalls, are only tested.
 - With its least drive or more, a launch arrives without a stall, and with any less it doesn't. If
   it has no least drive, no allowed drive would do.
-- The windows are exactly the unbroken runs of clear trials, in order. The choice is the middle of
-  the longest, with ties to the earlier. A launch is chosen whenever one is clear, and it's always
-  clear. That it's the one that's reported and drawn, and that the `--pig` runs are the fixed pigs,
-  are only tested.
+- The windows are exactly the runs of clear trials with no fixed pig's launch between them, in
+  order. No window holds a fixed pig's launch time, even at its ends. That's before the times are
+  rounded to seconds for printing.
+- The choice is the middle of the longest window, with ties to the earlier. A launch is chosen
+  whenever one is clear, and it's always clear. That it's the one that's reported and drawn, and
+  that the `--pig` runs are the fixed pigs, are only tested.
 
 Proved of the picture:
 - Every distance and time maps to a pixel inside it, evenly and in order along each axis. That the

@@ -40,7 +40,7 @@ pub fn Plan.run(self, fixed: [Track], line: Profile, grid: Grid) -> Findings {
 
   // So the claims of these functions hold of the findings too.
   claim every tried in result.trials { tried == trial.run(tried.pig, fixed, @gap, line, grid) }
-  claim result.windows == window.find_all(result.trials)
+  claim result.windows == window.find_all(result.trials, fixed)
   claim if window.choose(result.windows) is some(i) { result.chosen == result.trials[i].pig }
 
   claim (result.chosen is none) == result.trials.all(tried => tried.outcome != :clear)
@@ -61,7 +61,21 @@ pub fn Plan.run(self, fixed: [Track], line: Profile, grid: Grid) -> Findings {
     trial.run(Pig { ..@first, launch: @first.launch + i * @step }, fixed, @gap, line, grid)
   })
 
-  windows = window.find_all(trials)
+  // A trial that's launched with a fixed pig meets it in the inlet.
+  prove every tried in trials {
+    every other in fixed {
+      if other.start == track.follow(tried.pig, line, grid).start { tried.outcome != :clear }
+    }
+  } by {
+    rules.pigs_launched_together_meet(
+      track.follow(tried.pig, line, grid),
+      other,
+      @gap,
+      grid.times.last(),
+    )
+  }
+
+  windows = window.find_all(trials, fixed)
   chosen = window.choose(windows).map(index => trials[index].pig)
   Findings { trials, windows, chosen }
 }

@@ -34,3 +34,17 @@ pub spec fn is_clear(track: Track, fixed: [Track], gap: Int, grid: Grid) -> Bool
     not ever_meet(track, other, gap, track_rules.last_time(grid))
   }
 }
+
+pub proof fn pigs_launched_together_meet(one: Track, other: Track, gap: Int, last_time: Int) {
+  require one.start.time <= last_time and gap > 0
+  claim if one.start == other.start { ever_meet(one, other, gap, last_time) }
+
+  is_launched(one, last_time)
+  is_launched(other, last_time)
+  prove if one.start == other.start { are_too_close(one, other, one.start.time, gap, last_time) }
+}
+
+proof fn is_launched(track: Track, last_time: Int) {
+  claim if track.start.time <= last_time { is_in_line(track, track.start.time, last_time) }
+  claim place_at(track, track.start.time) == nanometres(track.start)
+}

@@ -1,16 +1,29 @@
 // Finds the runs of clear trials, and chooses a launch from them.
+import ./track { Track }
 import ./trial { Trial }
 import ./units { Time }
 
-// The first and last of an unbroken run of clear trials, by their indexes and their launches.
+// The first and last of a run of clear trials with no fixed pig's launch between them, by their
+// indexes and their launches.
 pub data Window { first: Size, last: Size, opens: Time, closes: Time }
 
-pub fn find_all(trials: [Trial]) -> List<Window> {
-  claim every found in result { is_a_window(found, trials, trials.size) }
+pub fn find_all(trials: [Trial], fixed: [Track]) -> List<Window> {
+  claim every found in result { is_a_window(found, trials, fixed, trials.size) }
   claim every i in 1..result.size { result[i - 1].last < result[i].first }
   claim every i, tried in trials {
     if tried.outcome == :clear {
       any found in result { found.first <= i <= found.last }
+    }
+  }
+
+  // A window can only hold a fixed pig's launch if a clear trial has that very time.
+  claim every found in result {
+    every other in fixed {
+      if found.opens <= other.start.time <= found.closes {
+        any tried in trials {
+          tried.outcome == :clear and tried.pig.launch == other.start.time
+        }
+      }
     }
   }
 
@@ -23,7 +36,9 @@ pub fn find_all(trials: [Trial]) -> List<Window> {
 
     if tried.outcome != :clear { continue }
     launch = tried.pig.launch
-    if i > 0 and trials[i - 1].outcome == :clear {
+    if i > 0
+        and trials[i - 1].outcome == :clear
+        and not fixed.any(other => trials[i - 1].pig.launch < other.start.time < launch) {
       windows[windows.size - 1].last = i
       windows[windows.size - 1].closes = launch
     } else {
@@ -35,13 +50,25 @@ pub fn find_all(trials: [Trial]) -> List<Window> {
 }
 
 // Among the first `count` trials, it's a run of clear ones that can't be made longer.
-spec fn is_a_window(found: Window, trials: [Trial], count: Int) -> Bool {
+spec fn is_a_window(found: Window, trials: [Trial], fixed: [Track], count: Int) -> Bool {
   found.first <= found.last < count <= trials.size
     and found.opens == trials[found.first].pig.launch
     and found.closes == trials[found.last].pig.launch
     and (every i in found.first..=found.last { trials[i].outcome == :clear })
-    and (found.first == 0 or trials[found.first - 1].outcome != :clear)
-    and (found.last == count - 1 or trials[found.last + 1].outcome != :clear)
+    and (every i in found.first..found.last { not is_split_after(i, trials, fixed) })
+    and (found.first == 0
+      or trials[found.first - 1].outcome != :clear
+      or is_split_after(found.first - 1, trials, fixed))
+    and (found.last == count - 1
+      or trials[found.last + 1].outcome != :clear
+      or is_split_after(found.last, trials, fixed))
+}
+
+// A fixed pig is launched between this trial and the next.
+spec fn is_split_after(i: Int, trials: [Trial], fixed: [Track]) -> Bool {
+  0 <= i < trials.size - 1 and any other in fixed {
+    trials[i].pig.launch < other.start.time and other.start.time < trials[i + 1].pig.launch
+  }
 }
 
 // The index of the trial in the middle of the longest window. Each tie goes to the earlier.

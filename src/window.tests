@@ -16,13 +16,13 @@ fn trials_like(marks: Str) -> List<Trial> {
   })
 }
 
-fn chosen_from(marks: Str) -> Int? { choose(find_all(trials_like(marks))) }
+fn chosen_from(marks: Str) -> Int? { choose(find_all(trials_like(marks), [])) }
 
 test "a window runs from its first clear launch to its last" {
-  expect find_all(trials_like("+..+++.++"))
+  expect find_all(trials_like("+..+++.++"), [])
       .map(found => (found.opens / second, found.closes / second))
     == [(0, 0), (3, 5), (7, 8)]
-  expect find_all(trials_like("...")) == []
+  expect find_all(trials_like("..."), []) == []
 }
 
 test chosen_from {
