@@ -118,4 +118,9 @@ for route in ["> /dev/full", ">&-", "-o chart.ppm >&-", ">&4"]:
     if code != 1 or not shown.startswith(b"holdup: can't write the table: "):
         wrong.append((route, code, shown[:80]))
 
+# So is a lost report, though the chart before it stays written.
+code, _ = in_terminal("rm -f chart.ppm; holdup line.csv flow.csv --pig 0 -o chart.ppm 2> /dev/full")
+if code != 1 or os.path.getsize("chart.ppm") != 15 + 640 * 400 * 3:
+    wrong.append(("a report on a full disk", code))
+
 assert not wrong, "\n".join(map(str, wrong))
