@@ -97,6 +97,12 @@ fn run(options: Options) {
   claim never uses Stdout except [io.save_or_print, io.write_stdout]
   claim never uses files except [io.read, io.stat, io.is_same_file, io.save_or_print]
 
+  // A run only succeeds if all that it wrote got through. The log wouldn't say if it hadn't.
+  claim never uses Log except [Stderr.write]
+  claim if succeeds {
+    every Stderr.write(_) returned outcome { outcome == :done }
+  }
+
   slope_over = launch.parse_slope_over(options.slope_over)
   line = load(options.profile, text => profile.parse(text, slope_over))
   grid = load(options.simulation, text => simulation.parse(text, line))
