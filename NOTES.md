@@ -16,6 +16,7 @@
 9. With its least drive a launch arrives without a stall, and with any less it doesn't.
 10. A `--slope-over` that's no longer than the shortest segment changes no chart, table or report.
 11. No window holds a fixed pig's launch time.
+12. Exit code 0 means that everything the run had to write was written.
 
 ## Other rules
 - Slip is a share of the flow, below 100%, and not a speed.
@@ -79,5 +80,5 @@
   are close together merge. The legend only explains the bar if there is one.
 - The table is never written to an input or to the chart's file, even if that's /dev/null. It may go
   to a terminal, even one that an input is read from.
-- The chart is written first, then the table, and then the reports. If one of the first two can't be
-  written, nothing after it is.
+- The chart is written first, then the table, and then the reports. If anything can't be written,
+  nothing after it is, and what came before it stays.

@@ -20,8 +20,8 @@ chart:
       stalls at 7700 m from 3:51:27 to 4:01:00
       arrives at 5:02:50
 
-It exits with 2 for input that it can't use, and with 1 if it can't write the chart or a plan's
-table.
+It exits with 2 for input that it can't use, and with 1 if it can't write the chart, a plan's table
+or windows, a report or a warning. So 0 means that everything was written.
 
 ## The files
 
@@ -208,7 +208,8 @@ Proved of the picture:
 
 Also proved: the chart and the table are only written after a check of where they're going. What the
 checks refuse is only tested: an input or a terminal for the chart, and an input or the chart's file
-for the table.
+for the table. And a run only succeeds if each of its writes to standard error did. That a lost
+chart, table, report or warning gives exit code 1 is only tested.
 
 Checked at run time: that the frames, ticks, labels and color bar stay inside the picture, and that
 the bar only colors a holdup from 0 to 1.

@@ -35,6 +35,7 @@ Options is cli.Cli {
 }
 
 type LostTable { cause: io.Error }
+type LostMessage { cause: system.FsError }
 
 fn load<T: Owned>(file: cli.File, parse: fn(Str) -> T fails BadInput) -> T {
   bytes = io.read(file.path()) catch e { fail BadInput { message: e.unquoted() } }
@@ -91,6 +92,11 @@ fn check_table_destination(out: Path?, options: Options) {
   }
 }
 
+// Prints to standard error. `io.print_error` would ignore a failure.
+fn tell(message: Str) {
+  if Stderr.write("{message}\n") is :failed(cause) { fail LostMessage { cause } }
+}
+
 fn run(options: Options) {
   claim before io.save_or_print(target, _) { check_destination(target, _) returned _ }
   claim before io.write_stdout(_) { check_table_destination returned _ }
@@ -125,16 +131,14 @@ fn run(options: Options) {
     io.write_stdout(report.table_of(found.trials)) catch cause { fail LostTable { cause } }
   }
 
-  for i, followed in tracks { io.print_error(report.describe(i + 1, followed)) }
-  if findings is some(found) { io.print_error(report.describe_windows(found.windows)) }
-  if grid.length_warning(line) is some(warning) { io.print_error("holdup: warning: {warning}") }
+  for i, followed in tracks { tell(report.describe(i + 1, followed)) }
+  if findings is some(found) { tell(report.describe_windows(found.windows)) }
+  if grid.length_warning(line) is some(warning) { tell("holdup: warning: {warning}") }
 
   // A few are a solver's overshoot, but a lot may mean that the file is in percent.
   strays = grid.samples.count(sample => sample.holdup < 0 or sample.holdup > 1)
   if strays > 0 {
-    io.print_error(
-      "holdup: warning: holdup is outside 0 to 1 in {strays} of {grid.samples.size} rows"
-    )
+    tell("holdup: warning: holdup is outside 0 to 1 in {strays} of {grid.samples.size} rows")
   }
 }
 
@@ -145,6 +149,7 @@ fn main() -> u8 {
       BadInput(bad) => io.report(2, "holdup: {system.unquoted_line(bad.message)}")
       io.Error(cause) => io.report(1, "holdup: can't write the chart: {cause}")
       LostTable(lost) => io.report(1, "holdup: can't write the table: {lost.cause}")
+      LostMessage(lost) => io.report(1, "holdup: can't write a report or a warning: {lost.cause}")
     }
   }
 
