@@ -1,5 +1,6 @@
 // Reads the columns that the program uses from a CSV file, and ignores the others.
 import csv
+import system
 import ./units { BadInput }
 
 // Only ASCII is read, so a note or a unit in another column may be in an older encoding. A stray
@@ -24,9 +25,14 @@ pub fn decode<T: csv.Csv + Owned>(text: Str) -> List<T> {
     }
   }
 
-  // `decode_with` allows a repeated name, but takes twice as long.
+  // `decode_with` allows a repeated name, but takes twice as long. Unlike `decode`, it limits a
+  // row's length unless it's told not to.
   has_repeats = Set.of(header.row).size < header.row.size
-  lenient = csv.Options { header_rules: csv.HeaderRules { duplicate_names: :first } }
+  lenient = csv.Options {
+    max_row_bytes: system.no_limit,
+    header_rules: csv.HeaderRules { duplicate_names: :first },
+  }
+
   trimmed = csv.RecordOptions { trim_cells: true }
   {
     if has_repeats {
