@@ -1,0 +1,31 @@
+#!/usr/bin/env python3
+# Times the built program, $PROGRAM, on crowded charts. The time has to grow in step with the pigs.
+import os
+import resource
+import subprocess
+
+EXAMPLE = os.path.join(os.path.dirname(__file__), "..", "example")
+with open("flow.csv", "w") as file:
+    subprocess.run(["sh", f"{EXAMPLE}/simulate.sh"], stdout=file, check=True)
+
+
+def seconds_for(pigs, options):
+    """The processor time, which other work on the machine hardly changes."""
+    command = [os.environ["PROGRAM"], f"{EXAMPLE}/profile.csv", "flow.csv", "-o", "/dev/null"]
+    command += options.split() + [f"--pig={pig}" for pig in pigs]
+    before = resource.getrusage(resource.RUSAGE_CHILDREN).ru_utime
+    subprocess.run(command, stderr=subprocess.DEVNULL, check=True)
+    return resource.getrusage(resource.RUSAGE_CHILDREN).ru_utime - before
+
+
+wrong = []
+for name, options, few, many in [
+    ("all through the day", "", range(0, 21601, 60), range(0, 21601, 20)),
+    ("on one path", "--width 4000", ["45m"] * 50, ["45m"] * 200),
+]:
+    # Timing is noisy, so a pig in the larger crowd may take up to twice as long.
+    costs = [seconds_for(pigs, options) / len(pigs) for pigs in (few, many)]
+    if costs[1] > 2 * costs[0]:
+        wrong.append(f"{name}: {costs[0] * 1000:.2f} ms a pig grows to {costs[1] * 1000:.2f} ms")
+
+assert not wrong, "\n".join(wrong)
