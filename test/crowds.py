@@ -22,6 +22,11 @@ wrong = []
 for name, options, few, many in [
     ("all through the day", "", range(0, 21601, 60), range(0, 21601, 20)),
     ("on one path", "--width 4000", ["45m"] * 50, ["45m"] * 200),
+    ("on one path, until the plot is full", "", ["45m"] * 100, ["45m"] * 800),
+    ("on one path, in a tall plot", "--width 640 --height 3000", ["45m"] * 100, ["45m"] * 800),
+    ("stuck at the first climb", "", ["0,drive=0"] * 200, ["0,drive=0"] * 1600),
+    ("at one point, in a large plot", "--width 2500 --height 2500", ["6h"] * 500, ["6h"] * 4000),
+    ("in a plot that's soon full", "--width 640 --height 400", ["45m"] * 200, ["45m"] * 1600),
 ]:
     # Timing is noisy, so a pig in the larger crowd may take up to twice as long.
     costs = [seconds_for(pigs, options) / len(pigs) for pigs in (few, many)]
