@@ -46,7 +46,8 @@
 - Pigs don't affect the holdup or each other, so their paths may cross. Stalls are drawn over every
   path, and crosses over every stall. Marks of one kind that are close together merge.
 - A pig's number is on its path, clear of every stall, cross and other number. If the path has no
-  room, the number is beside it. It's only covered if there's no room right across the plot.
+  room, the number is beside it. It only covers or is covered if the plot is full, and then it goes
+  under the numbers that found room.
 - A launch before the simulation's first time, or after its last, is refused.
 - A profile whose distances don't increase is refused for that, even if an earlier segment is too
   short for its rise or fall.

@@ -8,6 +8,9 @@ pub data Rect { left: Int, top: Int, width: Side, height: Side }
 pub fn Rect.right(self) -> Int { @left + @width }
 pub fn Rect.bottom(self) -> Int { @top + @height }
 
+// Where a pixel is in a list of this area's pixels, row by row.
+pub fn Rect.index_of(self, x: Int, y: Int) -> Int { (y - @top) * @width + x - @left }
+
 pub type Canvas { pub readonly width: Side, pub readonly height: Side, pixels: List<Rgb> }
   claim @pixels.size == @width * @height
 

@@ -297,6 +297,11 @@ test "every pig's number can be read" (flows: [Flow; 7], fleet: Fleet) {
   for number in 1..=fleet.size { expect find_number(picture, number) is not none }
 }
 
+test "a full plot's numbers aren't covered by those that found no room" {
+  picture = chart_of(2, List.filled(200, Pig { launch: 0, drive: 1000 }))
+  expect find_number(picture, each(1, 10, 60)) is not none
+}
+
 test "a pig that stalls with every surge of the flow is drawn in red" {
   line = profile.parse("distance_m,elevation_m\n0,0\n1000,0\n2000,100\n")
   var rows = "time_s,distance_m,holdup,velocity_m_s\n"

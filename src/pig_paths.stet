@@ -4,7 +4,7 @@ import ./canvas { Canvas }
 import ./layout { Layout }
 import ./lettering
 import ./pen { Pen }
-import ./room { Reach, Room }
+import ./room { Badge, Reach, Room, Spot }
 import ./track { Leg, Point, Stall, Track }
 
 // These are warm, where the holdup's colors are cool.
@@ -15,7 +15,6 @@ const outline = srgb(0x20140a)
 // How far these marks extend, with their outlines.
 const stall_reach = Reach { across: 5, down: 5 }
 const cross_reach = Reach { across: 9, down: 9 }
-const badge_radius = 11
 
 // How far the middle of a pig's number is meant to be from its own stalls, in pixels.
 const badge_clearance: F32 = 18
@@ -28,8 +27,11 @@ pub fn draw(edit canvas: Canvas, layout: Layout, tracks: [Track]) {
   })
 
   var free = Room(layout.plot())
-  for stall in stalls { free.reserve(stall[0], stall[1], stall_reach) }
-  for cross in crosses { free.reserve(cross, cross, cross_reach) }
+  for stall in stalls {
+    free.reserve(Spot.at(stall[0]), Spot.at(stall[1]), stall_reach)
+  }
+
+  for cross in crosses { free.reserve(Spot.at(cross), Spot.at(cross), cross_reach) }
 
   // Pigs tend to stall in the same places, so stalls go over every path.
   draw_outlined(edit canvas, moving, paths)
@@ -48,15 +50,21 @@ fn path(layout: Layout, start: Point, legs: [Leg]) -> List<Vec2> {
 
 // Numbers each pig, in a spot that's free unless the plot has no room left.
 fn draw_badges(edit canvas: Canvas, layout: Layout, tracks: [Track], take free: Room) {
-  for i, track in tracks {
-    number = "{i + 1}"
-    reach = Reach { across: badge_radius + stretch_for(number), down: badge_radius }
+  // Each pig's number is further along than the last's, to spread out those on one path.
+  badges = List.filled_by(tracks.size, i => Badge {
+    wanted: Spot.at(badge_place(layout, tracks[i], F32(i + 1) / F32(tracks.size + 1))),
+    stretch: stretch_for("{i + 1}"),
+    path: path(layout, tracks[i].start, tracks[i].legs),
+  })
 
-    // Each pig's number is further along than the last's, to spread out those on one path.
-    wanted = badge_place(layout, track, F32(i + 1) / F32(tracks.size + 1))
-    spot = free.find(wanted, path(layout, track.start, track.legs), reach) else wanted
-    free.reserve(spot, spot, reach)
-    draw_badge(edit canvas, number, spot)
+  // Those that found no room go underneath, so that the others can still be read.
+  spots = free.place(badges)
+  for i, spot in spots {
+    if spot is none { draw_badge(edit canvas, "{i + 1}", badges[i].wanted) }
+  }
+
+  for i, spot in spots {
+    if spot is some(found) { draw_badge(edit canvas, "{i + 1}", found) }
   }
 }
 
@@ -80,8 +88,8 @@ fn badge_place(layout: Layout, track: Track, share: F32) -> Vec2 {
 
 fn extent(run: [Vec2]) -> F32 { run[run.size - 1].x - run[0].x }
 
-fn draw_badge(edit canvas: Canvas, number: Str, near: Vec2) {
-  (x, y) = (near.x.to_int_clamped(), near.y.to_int_clamped())
+fn draw_badge(edit canvas: Canvas, number: Str, middle: Spot) {
+  (x, y) = (middle.x, middle.y)
   stretch = stretch_for(number)
   ends: List<Vec2> = [pen.middle_of(x - stretch, y), pen.middle_of(x + stretch, y)]
   draw_outlined(edit canvas, Pen { ..moving, width: 19 }, [ends])
