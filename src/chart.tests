@@ -1,4 +1,4 @@
-import shading { Rgb }
+import shading { Rgb, Vec2, vec2 }
 import ./lettering
 import ./pig { Pig }
 import ./profile { Station }
@@ -295,6 +295,80 @@ fn Entrant.pig(self) -> Pig {
 test "every pig's number can be read" (flows: [Flow; 7], fleet: Fleet) {
   (picture, _) = over_two_climbs(flows, fleet.map(entrant => entrant.pig()))
   for number in 1..=fleet.size { expect find_number(picture, number) is not none }
+}
+
+// A chart, with what's needed to measure it.
+type Scene { picture: Canvas, page: Layout, tracks: List<Track> }
+
+// The flow is the same all along the line. It takes each of `flows` in turn, for `seconds` each.
+fn scene_of(
+  points: Str,
+  flows: [F64],
+  seconds: Int,
+  until: Int,
+  pigs: [Pig],
+  width: Width = 1200,
+  height: Height = 800,
+) -> Scene {
+  line = profile.parse("distance_m,elevation_m\n{points}")
+  var rows = "time_s,distance_m,holdup,velocity_m_s\n"
+  for i in 0..=until / seconds {
+    for metres in [0, line.end() / 1000] {
+      rows += "{i * seconds},{metres},0.3,{flows[i % flows.size]}\n"
+    }
+  }
+
+  grid = simulation.parse(rows, line)
+  tracks = pigs.map(pig => track.follow(pig, line, grid))
+  distances = Span { low: 0, high: line.end() }
+  page = Layout(width, height, distances, Span { low: 0, high: grid.times.last() })
+  Scene { picture: draw(line, grid, tracks, width, height), page, tracks }
+}
+
+fn Scene.place(self, point: track.Point) -> Vec2 {
+  vec2(@page.across.position_of(point.position), @page.down.position_of(point.time))
+}
+
+// Where a pig goes, as points that are under a pixel apart.
+fn Scene.dots(self, index: Int) -> List<Vec2> {
+  var dots: List<Vec2> = [@place(@tracks[index].start)]
+  for leg in @tracks[index].legs {
+    (from, to) = (@place(leg.from), @place(leg.to))
+    steps = (to - from).length().to_int_clamped() + 1
+    for n in 1..=steps { dots.push(from.mix(to, F32(n) / F32(steps))) }
+  }
+
+  dots
+}
+
+// Whether a dot is within `reach` of a pixel's middle, or of those up to `stretch` to each side.
+fn comes_near(dots: [Vec2], x: Int, y: Int, reach: F32, stretch: Int = 0) -> Bool {
+  (across, down) = (F32(x) + 0.5, F32(y) + 0.5)
+  dots[
+    dots.partition_point(dot => dot.y < down - reach)..dots.partition_point(
+      dot => dot.y <= down + reach
+    )
+  ].any(dot => vec2(max((dot.x - across).abs() - F32(stretch), 0), dot.y - down).length() <= reach)
+}
+
+// A number's circle and half of a path's width, with their outlines and soft edges.
+const touching: F32 = 14
+
+test "a pig that stalls often or never leaves has its number by its own path, and no other" {
+  (hour, climb) = (3_600_000_000, "0,0\n10000,600")
+  (weak, strong) = (Pig { launch: hour }, Pig { launch: 0, drive: 1000 })
+  late = Pig { launch: 980_000_000, drive: 3000 }
+  scene = match each(1, 2, 3) {
+    1 => scene_of(climb, [1.5, 0.8], 200, 14_400, [weak, strong])
+    2 => scene_of("0,0\n10,2\n1000,2", [1], 3000, 3000, [Pig { launch: 0 }, late])
+    else => scene_of(climb, [1.5, 0.8], 60, 43_200, [weak, strong])
+  }
+
+  for own in [0, 1] {
+    (x, y) = find_number(scene.picture, own + 1) else panic("it's hidden")
+    expect comes_near(scene.dots(own), x, y, 30)
+    expect not comes_near(scene.dots(1 - own), x, y, touching)
+  }
 }
 
 test "a full plot's numbers aren't covered by those that found no room" {

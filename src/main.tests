@@ -113,6 +113,43 @@ test "each stall is reported once, even one that outlasts the simulation" with s
   })
 }
 
+test "a pig that stalls with each surge is reported beside one that arrives" with scenarios {
+  with_tool(() => {
+    write_file("line.csv", "distance_m,elevation_m\n0,0\n10000,600\n")
+    var rows = "time_s,distance_m,holdup,velocity_m_s\n"
+    for i in 0..=72 {
+      flow = if i % 2 == 0 { 1.5 } else { 0.8 }
+      rows += "{i * 200},0,0.3,{flow}\n{i * 200},10000,0.3,{flow}\n"
+    }
+
+    write_file("flow.csv", rows)
+    ended = run_command("line.csv flow.csv {small} --pig 1h --pig 0,drive=10")
+    expect ended.exit_code == 0 and ended.stderr.count("stalls at") == 27
+    expect ended.stderr.ends_with("""
+        is still in the line, at 7694.999 m, when the simulation ends at 4:00:00
+      pig 2: launched at 0:00:00, with 5% slip and 10% drive
+        arrives at 2:32:44
+
+      """)
+  })
+}
+
+test "a pig that never leaves the inlet is reported beside one that arrives" with scenarios {
+  with_tool(() => {
+    write_flows("0,0\n10,2\n1000,2", [(0, 1), (3000, 1)], length: 1000)
+    expect run_command("line.csv flow.csv {small} --pig 0 --pig 980,drive=30") == CommandResult {
+      stderr: """
+        pig 1: launched at 0:00:00, with 5% slip and 5% drive
+          stalls at 0 m from 0:00:00 to 0:50:00
+          is still in the line, at 0 m, when the simulation ends at 0:50:00
+        pig 2: launched at 0:16:20, with 5% slip and 30% drive
+          arrives at 0:33:53
+
+        """,
+    }
+  })
+}
+
 test "a pig's place is reported as the profile measures it, and not from the inlet" with scenarios {
   with_tool(() => {
     write_file("x", "distance_m,elevation_m\n500,0\n2000,0\n")
