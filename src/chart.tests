@@ -351,7 +351,7 @@ fn comes_near(dots: [Vec2], x: Int, y: Int, reach: F32, stretch: Int = 0) -> Boo
   ].any(dot => vec2(max((dot.x - across).abs() - F32(stretch), 0), dot.y - down).length() <= reach)
 }
 
-// A number's circle and half of a path's width, with their outlines and soft edges.
+// A number's circle and half of a path's width, with their outlines.
 const touching: F32 = 14
 
 test "a pig that stalls often or never leaves has its number by its own path, and no other" {
@@ -368,6 +368,72 @@ test "a pig that stalls often or never leaves has its number by its own path, an
     (x, y) = find_number(scene.picture, own + 1) else panic("it's hidden")
     expect comes_near(scene.dots(own), x, y, 30)
     expect not comes_near(scene.dots(1 - own), x, y, touching)
+  }
+}
+
+fn stretch_of(number: Int) -> Int { max(lettering.width_of("{number}") - 8, 0) / 2 }
+
+// The spots within 28 pixels of a pig's path where its number would fit in the plot, and be clear
+// of every stall, cross and other number. The 2 pixels that are left of the 30 allow for rounding.
+fn Scene.room_for(self, own: Int, numbers: [(Int, Int)]) -> List<(Int, Int)> {
+  var marks = List<(Vec2, Vec2)>()  // These are opposite corners.
+  for i, followed in @tracks {
+    for stall in followed.stalls() {
+      marks.push((@place(stall.from) - vec2(6, 6), @place(stall.to) + vec2(6, 6)))
+    }
+
+    end = @place(followed.end)
+    if followed.ending == :no_flow { marks.push((end - vec2(10, 10), end + vec2(10, 10))) }
+    (middle, reach) =
+      (vec2(F32(numbers[i].0), F32(numbers[i].1)), vec2(F32(12 + stretch_of(i + 1)), 12))
+    if i != own { marks.push((middle - reach, middle + reach)) }
+  }
+
+  (plot, dots, across) = (@page.plot(), @dots(own), 11 + stretch_of(own + 1))
+  var spots = List<(Int, Int)>()
+  for y in plot.top..plot.bottom() {
+    level = marks.filter(((low, high)) => low.y <= F32(y + 11) and F32(y - 11) <= high.y)
+    for x in plot.left + across..plot.right() - across {
+      if level.any(((low, high)) => low.x <= F32(x + across) and F32(x - across) <= high.x) {
+        continue
+      }
+
+      if comes_near(dots, x, y, 28) { spots.push((x, y)) }
+    }
+  }
+
+  spots
+}
+
+// The flow changes every so many minutes, on a line that climbs from its inlet or to its outlet.
+type Surges { flows: [Flow; 3], minutes: Interval, is_climb_first: Bool }
+type Interval = Int where 1 <= it <= 6
+
+test "a number only touches another's path, or strays from its own, if it has no room" (
+  surges: Surges,
+  fleet: Fleet,
+) {
+  scene = scene_of(
+    if surges.is_climb_first { "0,0\n1000,100\n2000,100" } else { "0,0\n200,0\n2000,180" },
+    [2.0] + surges.flows.map(flow => F64(flow)),
+    surges.minutes * 60,
+    3600,
+    fleet.map(entrant => entrant.pig()),
+    640,
+    400,
+  )
+
+  numbers = List.filled_by(fleet.size, i => find_number(scene.picture, i + 1) else panic("hidden"))
+  paths = List.filled_by(fleet.size, i => scene.dots(i))
+  for own, (x, y) in numbers {
+    (stretch, others) = (stretch_of(own + 1), paths[..own] + paths[own + 1..])
+    if not comes_near(paths[own], x, y, 30) {
+      expect scene.room_for(own, numbers).first() is none
+    } else if others.any(other => comes_near(other, x, y, touching, stretch)) {
+      expect scene.room_for(own, numbers).first_where(spot => {
+        not others.any(other => comes_near(other, spot.0, spot.1, touching + 2, stretch))
+      }) is none
+    }
   }
 }
 
