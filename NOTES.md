@@ -17,6 +17,7 @@
 10. A `--slope-over` that's no longer than the shortest segment changes no chart, table or report.
 11. No window holds a fixed pig's launch time.
 12. Exit code 0 means that everything the run had to write was written.
+13. Where there's room, each pig's number is on or beside its own path, and touches no other pig's.
 
 ## Other rules
 - Slip is a share of the flow, below 100%, and not a speed.
@@ -45,9 +46,11 @@
 - A climb that's exactly as steep as the drive allows doesn't stall the pig.
 - Pigs don't affect the holdup or each other, so their paths may cross. Stalls are drawn over every
   path, and crosses over every stall. Marks of one kind that are close together merge.
-- A pig's number is on its path, clear of every stall, cross and other number. If the path has no
-  room, the number is beside it. It only covers or is covered if the plot is full, and then it goes
-  under the numbers that found room.
+- Pigs with shorter paths have the first choice of a spot for their numbers. Room is worked out in
+  whole pixels, so a spot may be passed over if it only fits by a pixel or two.
+- A number stays between the plot's sides, but may overhang its top or bottom. One that goes further
+  off keeps away from all paths if it can. If the plot is full, it's by its own path, under the
+  stalls, the crosses and the numbers that found room.
 - A launch before the simulation's first time, or after its last, is refused.
 - A profile whose distances don't increase is refused for that, even if an earlier segment is too
   short for its rise or fall.

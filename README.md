@@ -61,6 +61,11 @@ say.
 - If the flow stops or reverses where the line doesn't climb, the pig's path ends at a cross, even
   if that's for just one sample.
 
+A pig's number is on its own path or beside it, on any side, with its middle within 30 pixels of
+that path. It keeps clear of stalls, crosses, other numbers and other pigs' paths. Only where that
+leaves no room, as when many pigs share a path, may it touch another's path. Only where there's
+still no room does it go further off.
+
 A pig's path is solid, so it can hide a thin slug that keeps pace with the pig. Chart without that
 pig to see what its path covers.
 
@@ -217,7 +222,7 @@ the bar only colors a holdup from 0 to 1.
 Only tested: reading the files, `--pig`, `--plan` and `--slope-over`, that the length that's read is
 the one that's used, that the grid covers the line, the warning when it's over twice as long, the
 labels, the legend, the windows' bars, that pigs' numbers and stalls can be seen among other pigs,
-the elevation strip, the PPM's bytes, the table's text and the report's wording. Slopes, paths and
-meetings are also compared with stepped models. The plot's pixels are compared with a plain one, on
-uneven grids that are longer and shorter than the line. Nothing here has been compared with a real
-pig run.
+where the numbers go, that a chart's time grows in step with its pigs, the elevation strip, the
+PPM's bytes, the table's text and the report's wording. Slopes, paths and meetings are also compared
+with stepped models. The plot's pixels are compared with a plain one, on uneven grids that are
+longer and shorter than the line. Nothing here has been compared with a real pig run.

@@ -368,6 +368,7 @@ test "a pig that stalls often or never leaves has its number by its own path, an
     (x, y) = find_number(scene.picture, own + 1) else panic("it's hidden")
     expect comes_near(scene.dots(own), x, y, 30)
     expect not comes_near(scene.dots(1 - own), x, y, touching)
+    expect scene.page.plot().top + 11 <= y < scene.page.plot().bottom() - 11
   }
 }
 

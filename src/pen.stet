@@ -49,14 +49,19 @@ fn Pen.cover(self, edit coverage: Map<(Int, Int), F32>, from: Vec2, to: Vec2) {
 pub fn middle_of(x: Int, y: Int) -> Vec2 { vec2(F32(x) + 0.5, F32(y) + 0.5) }
 
 // Where a path that runs from left to right reaches x, or the end that's nearer if it doesn't.
-pub fn point_at_x(path: [Vec2], x: F32) -> Vec2 {
+pub fn point_at_x(path: [Vec2], x: F32) -> Vec2 { point_at(path, x, point => point.x) }
+
+// The same for y, on a path that runs downward.
+pub fn point_at_y(path: [Vec2], y: F32) -> Vec2 { point_at(path, y, point => point.y) }
+
+fn point_at(path: [Vec2], goal: F32, progress: fn(Vec2) -> F32) -> Vec2 {
   require not path.is_empty()
 
-  after = path.partition_point(point => point.x < x)
+  after = path.partition_point(point => progress(point) < goal)
   if after == 0 { return path[0] }
   if after == path.size { return path[after - 1] }
   (from, to) = (path[after - 1], path[after])
-  from.mix(to, (x - from.x) / (to.x - from.x))
+  from.mix(to, (goal - progress(from)) / (progress(to) - progress(from)))
 }
 
 fn distance_to_line(point: Vec2, from: Vec2, to: Vec2) -> F32 {

@@ -19,7 +19,8 @@ test "a line may run off the picture" {
   expect ink(1, [middle_of(3, -20), middle_of(3, 20)], 3) == [1, 1, 1, 1, 1]
 }
 
-test "a path is followed to an x" {
+test "a path is followed to an x or a y" {
   path = [vec2(1, 1), vec2(3, 5), vec2(3, 9), vec2(4, 9)]
   expect [0, 2, 3, 7].map(x => point_at_x(path, F32(x))) == [path[0], vec2(2, 3), path[1], path[3]]
+  expect [0, 3, 9, 12].map(y => point_at_y(path, F32(y))) == [path[0], vec2(2, 3), path[2], path[3]]
 }

@@ -1,10 +1,11 @@
 // Draws pigs' tracks over the holdup.
 import shading { Vec2, srgb, vec2 }
+import ./band { Spot }
 import ./canvas { Canvas }
 import ./layout { Layout }
 import ./lettering
 import ./pen { Pen }
-import ./room { Badge, Reach, Room, Spot }
+import ./room { Badge, Reach, Room }
 import ./track { Leg, Point, Stall, Track }
 
 // These are warm, where the holdup's colors are cool.
@@ -68,8 +69,8 @@ fn draw_badges(edit canvas: Canvas, layout: Layout, tracks: [Track], take free: 
   }
 }
 
-// A point that's part of the way along the pig's longest run between stalls. If the pig hardly
-// moves, it's beside the path, where a stall won't cover it.
+// A point that's part of the way along the pig's longest run between stalls. If no run is long
+// enough, it's beside the path at part of the way through its time, where a stall won't cover it.
 fn badge_place(layout: Layout, track: Track, share: F32) -> Vec2 {
   var longest = path(layout, track.start, [])
   for legs in track.legs.chunks_by(leg => leg.is_stalled) {
@@ -82,8 +83,8 @@ fn badge_place(layout: Layout, track: Track, share: F32) -> Vec2 {
     return pen.point_at_x(longest, longest[0].x + badge_clearance + room * share)
   }
 
-  (start, end) = (place(layout, track.start), place(layout, track.end))
-  vec2(end.x + badge_clearance, shading.mix(start.y, end.y, share))
+  y = shading.mix(place(layout, track.start).y, place(layout, track.end).y, share)
+  pen.point_at_y(path(layout, track.start, track.legs), y) + vec2(badge_clearance, 0)
 }
 
 fn extent(run: [Vec2]) -> F32 { run[run.size - 1].x - run[0].x }

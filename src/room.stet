@@ -1,21 +1,17 @@
 // Keeps track of which parts of the plot are spoken for, to find a clear spot for each pig's
 // number.
 import shading { Vec2 }
+import ./band { Band, Spot }
 import ./canvas { Rect }
-import ./pen
 
 // A pig's number, which is a circle that's stretched by some pixels each way.
 pub data Badge { wanted: Spot, stretch: Size, path: List<Vec2> }
 pub const badge_radius = 11
 
-// A pixel of the picture.
-pub data Spot { x: Int, y: Int }
-
-pub fn Spot.at(point: Vec2) -> Spot {
-  Spot { x: point.x.to_int_clamped(), y: point.y.to_int_clamped() }
-}
-
-fn Spot.squared_distance(self, other: Spot) -> Int { (@x - other.x).pow(2) + (@y - other.y).pow(2) }
+// These are pixels from a badge's middle to a path. Rounding the path to pixels adds less than one.
+const beside = 29    // It's no further than this from its own, if there's room.
+const nearby = 24    // It could seem to belong to one that's this near.
+const touching = 15  // Its circle may touch one that's this near.
 
 // How far a mark extends from its middle pixel.
 pub data Reach { across: Size, down: Size }
@@ -23,10 +19,6 @@ pub data Reach { across: Size, down: Size }
 // A pixel is taken if a badge's circle would touch a mark from there. So trying a spot doesn't mean
 // looking at all that the badge would cover.
 pub type Room { plot: Rect, is_taken: List<Bool> }
-
-// Spots beside a path are tried this many pixels apart, and up to this far from it.
-const sidestep = 6
-const furthest = 30
 
 pub fn Room.new(plot: Rect) -> Room {
   Room { plot, is_taken: List.filled(plot.width * plot.height, false) }
@@ -45,59 +37,82 @@ fn Room.reserve_badge(edit self, spot: Spot, stretch: Size) {
   @reserve(spot, spot, Reach { across: badge_radius + stretch, down: badge_radius })
 }
 
-// A clear spot for each badge, or none if the plot is full. Those that fit by their paths go first.
+// A clear spot for each badge, or none if the plot is full. Those that fit by their paths go first,
+// and of those the ones with the shortest paths, which have the least choice.
 pub fn Room.place(edit self, badges: [Badge]) -> List<Spot?> {
-  var spots = List<Spot?>(), left_over = List<Size>()
-  for i, badge in badges {
-    spot = @find_by_path(badge)
-    if spot is some(found) { @reserve_badge(found, badge.stretch) } else { left_over.push(i) }
-    spots.push(spot)
+  if badges.is_empty() { return [] }
+  (near, touched) = (Traffic(@plot, badges, nearby), Traffic(@plot, badges, touching))
+  var spots: List<Spot?> = List.filled(badges.size, none)
+  for i in List.filled_by(badges.size, i => i).sorted_by(i => badges[i].span()) {
+    spots[i] = @find_by_path(badges[i], near, touched)
+    if spots[i] is some(spot) { @reserve_badge(spot, badges[i].stretch) }
   }
 
-  // The rest of the plot is searched just once, or a crowd would take far too long.
-  longest = left_over.map(i => badges[i].stretch).max() else return spots
-  var spare = @reserve_the_rest(longest)
-  for i in left_over {
-    nearest = spare.find_min_by(spot => spot.squared_distance(badges[i].wanted)) else break
-    spots[i] = spare.swap_remove(nearest)
-  }
-
+  @place_the_rest(badges, edit spots, (spot, stretch) => near.is_free(spot, stretch))
+  @place_the_rest(badges, edit spots, (spot, stretch) => touched.is_free(spot, stretch))
+  @place_the_rest(badges, edit spots, (_, _) => true)
   spots
 }
 
-// Returns the wanted spot if it's clear, or else the nearest clear spot on the path, which runs
-// from left to right. If the whole path is taken, the spot is as little to one side of it as it can
-// be.
-fn Room.find_by_path(self, badge: Badge) -> Spot? {
-  (first, last) = (badge.path[0].x, badge.path[badge.path.size - 1].x)
-  on_path = List.filled_by((last - first).to_int_clamped() + 1, n => {
-    Spot.at(pen.point_at_x(badge.path, first + F32(n)))
-  })
+fn Badge.span(self) -> F32 { (@path[@path.size - 1] - @path[0]).length() }
 
-  spots = [badge.wanted] + on_path.sorted_by(spot => spot.squared_distance(badge.wanted))
-  for aside in 0..=furthest by sidestep {
-    for spot in spots {
-      for x in [spot.x + aside, spot.x - aside] {
-        if @is_clear(Spot { ..spot, x }, badge.stretch) { return Spot { ..spot, x } }
+fn Badge.nearest(self, spots: [Spot]) -> Spot? {
+  spots.min_by(spot => spot.squared_distance(@wanted))
+}
+
+// A badge stays where it's wanted if it touches nothing there. One that has to move keeps well away
+// from other paths and off the frame if it can. It only touches a path if it has no other room.
+fn Room.find_by_path(self, badge: Badge, near: Traffic, touched: Traffic) -> Spot? {
+  (path, stretch) = (Band.along(badge.path), badge.stretch)
+  (own_near, own_touched) = (path.widened(nearby), path.widened(touching))
+  if @is_clear(badge.wanted, stretch) and touched.is_free(badge.wanted, stretch, own_touched) {
+    return badge.wanted
+  }
+
+  // This works outward from the path, so of each kind of spot it keeps one of the nearest.
+  var apart: Spot? = none, clear: Spot? = none, searched = Band.empty()
+  for distance in 0..=beside {
+    around = path.widened(distance)
+    ring = around.spots_outside(searched).filter(spot => @is_clear(spot, stretch))
+    searched = around
+    if distance <= nearby {
+      best = ring.filter(spot => not @overhangs(spot) and near.is_free(spot, stretch, own_near))
+      if not best.is_empty() { return badge.nearest(best) }
+    }
+
+    apart =
+      apart else badge.nearest(ring.filter(spot => touched.is_free(spot, stretch, own_touched)))
+    clear = clear else badge.nearest(ring)
+  }
+
+  apart else clear
+}
+
+// Fills the plot with clear spots that will do, and gives the nearest to each badge that has none.
+// A search for each badge would take far too long in a crowd.
+fn Room.place_the_rest(
+  edit self,
+  badges: [Badge],
+  edit spots: [Spot?],
+  will_do: fn(Spot, Size) -> Bool,
+) {
+  left_over = List.filled_by(badges.size, i => i).filter(i => spots[i] is none)
+  stretch = left_over.map(i => badges[i].stretch).max() else return
+  var spare = List<Spot>()
+  for y in @plot.top..@plot.bottom() {
+    for x in @plot.left..@plot.right() {
+      spot = Spot { x, y }
+      if not @overhangs(spot) and @is_clear(spot, stretch) and will_do(spot, stretch) {
+        @reserve_badge(spot, stretch)
+        spare.push(spot)
       }
     }
   }
 
-  none
-}
-
-// Fills the plot with spots for badges, and returns them.
-fn Room.reserve_the_rest(edit self, stretch: Size) -> List<Spot> {
-  var spots = List<Spot>()
-  for y in @plot.top + badge_radius..@plot.bottom() - badge_radius {
-    for x in @plot.left..@plot.right() {
-      if not @is_clear(Spot { x, y }, stretch) { continue }
-      @reserve_badge(Spot { x, y }, stretch)
-      spots.push(Spot { x, y })
-    }
+  for i in left_over {
+    nearest = spare.find_min_by(spot => spot.squared_distance(badges[i].wanted)) else return
+    spots[i] = spare.swap_remove(nearest)
   }
-
-  spots
 }
 
 // A badge may overhang the plot's top or bottom, so that it can be on a path there.
@@ -107,4 +122,38 @@ fn Room.is_clear(self, spot: Spot, stretch: Size) -> Bool {
   if not @plot.top <= spot.y < @plot.bottom() { return false }
   middle = @plot.index_of(spot.x, spot.y)
   not @is_taken[middle - stretch..middle + stretch + 1].has(true)
+}
+
+fn Room.overhangs(self, spot: Spot) -> Bool {
+  not @plot.top + badge_radius <= spot.y < @plot.bottom() - badge_radius
+}
+
+// How many paths come within some distance of each pixel of the plot, counting up to two.
+type Traffic { plot: Rect, counts: List<u8> }
+
+fn Traffic.new(plot: Rect, badges: [Badge], distance: Size) -> Traffic {
+  var counts = List.filled(plot.width * plot.height, u8(0))
+  for badge in badges {
+    around = Band.along(badge.path).widened(distance)
+    for n, run in around.runs {
+      y = around.top + n
+      if not plot.top <= y < plot.bottom() { continue }
+      (left, right) = (max(run.left, plot.left), min(run.right + 1, plot.right()))
+      for edit count in counts[plot.index_of(left, y)..plot.index_of(right, y)] {
+        count = min(count, 1) + 1
+      }
+    }
+  }
+
+  Traffic { plot, counts }
+}
+
+// Whether no path comes that near to a badge, but for the one that gave the pixels in `own`.
+fn Traffic.is_free(self, spot: Spot, stretch: Size, own: Band = Band.empty()) -> Bool {
+  for x in spot.x - stretch..=spot.x + stretch {
+    allowed = if own.has(Spot { ..spot, x }) { 1 } else { 0 }
+    if @counts[@plot.index_of(x, spot.y)] > allowed { return false }
+  }
+
+  true
 }
