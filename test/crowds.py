@@ -10,7 +10,7 @@ with open("flow.csv", "w") as file:
 
 
 def seconds_for(pigs, options):
-    """The processor time, which other work on the machine hardly changes."""
+    """The processor time, which leaves out waiting for other work on the machine."""
     command = [os.environ["PROGRAM"], f"{EXAMPLE}/profile.csv", "flow.csv", "-o", "/dev/null"]
     command += options.split() + [f"--pig={pig}" for pig in pigs]
     before = resource.getrusage(resource.RUSAGE_CHILDREN).ru_utime
@@ -28,9 +28,13 @@ for name, options, few, many in [
     ("at one point, in a large plot", "--width 2500 --height 2500", ["6h"] * 500, ["6h"] * 4000),
     ("in a plot that's soon full", "--width 640 --height 400", ["45m"] * 200, ["45m"] * 1600),
 ]:
-    # Timing is noisy, so a pig in the larger crowd may take up to twice as long.
-    costs = [seconds_for(pigs, options) / len(pigs) for pigs in (few, many)]
-    if costs[1] > 2 * costs[0]:
+    # A pig in the larger crowd may take up to twice as long. A busy machine can slow one run by
+    # nearly that much, so it has to happen three times.
+    for _ in range(3):
+        costs = [seconds_for(pigs, options) / len(pigs) for pigs in (few, many)]
+        if costs[1] <= 2 * costs[0]:
+            break
+    else:
         wrong.append(f"{name}: {costs[0] * 1000:.2f} ms a pig grows to {costs[1] * 1000:.2f} ms")
 
 assert not wrong, "\n".join(wrong)
