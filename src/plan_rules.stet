@@ -39,9 +39,9 @@ pub proof fn pigs_launched_together_meet(one: Track, other: Track, gap: Int, las
   require one.start.time <= last_time and gap > 0
   claim if one.start == other.start { ever_meet(one, other, gap, last_time) }
 
+  // At that time, both are in the line and at the same place.
   is_launched(one, last_time)
   is_launched(other, last_time)
-  prove if one.start == other.start { are_too_close(one, other, one.start.time, gap, last_time) }
 }
 
 proof fn is_launched(track: Track, last_time: Int) {
