@@ -48,9 +48,9 @@
   path, and crosses over every stall. Marks of one kind that are close together merge.
 - Pigs with shorter paths have the first choice of a spot for their numbers. Room is worked out in
   whole pixels, so a spot may be passed over if it only fits by a pixel or two.
-- A number stays between the plot's sides, but may overhang its top or bottom. One that goes further
-  off keeps away from all paths if it can. If the plot is full, it's by its own path, under the
-  stalls, the crosses and the numbers that found room.
+- Room for a number is between the plot's sides, but may overhang its top or bottom. A number that
+  goes further off keeps away from all paths if it can. If the plot is full, the number is by its
+  own path, under the stalls, the crosses and the numbers that found room.
 - A launch before the simulation's first time, or after its last, is refused.
 - A profile whose distances don't increase is refused for that, even if an earlier segment is too
   short for its rise or fall.
