@@ -3,6 +3,7 @@ import ./lettering
 import ./pig { Pig }
 import ./profile { Station }
 import ./simulation { Sample }
+import ./symbols
 import ./track { Stall }
 
 // A kilometre of level pipe and one that climbs at 10%, for an hour. The holdup is a half. The flow
@@ -24,9 +25,9 @@ fn shown(picture: Canvas, metres: Int, seconds: Int) -> u32 {
 
 test "a pig's path and its stall are drawn over the holdup" {
   picture = chart_of(2, [Pig { launch: 0, slip: 0 }])
-  expect shown(picture, 250, 250) == packed(pig_paths.moving.color)
-  expect shown(picture, 1000, 1400) == packed(pig_paths.stalled.color)
-  expect shown(picture, 1500, 2050) == packed(pig_paths.moving.color)
+  expect shown(picture, 250, 250) == packed(symbols.moving.color)
+  expect shown(picture, 1000, 1400) == packed(symbols.stalled.color)
+  expect shown(picture, 1500, 2050) == packed(symbols.moving.color)
   expect shown(picture, 500, 2050) == packed(heat_map.color_of(0.5))
 }
 
@@ -38,7 +39,7 @@ test "a cross marks where a pig loses its flow" {
 
 test "a pig that's launched as the simulation ends is a dot, with no cross" {
   picture = chart_of(2, [Pig { launch: 3_600_000_000 }])
-  expect shown(picture, 0, 3600) == packed(pig_paths.moving.color)
+  expect shown(picture, 0, 3600) == packed(symbols.moving.color)
 }
 
 test "the ticks line up with the plot" {
@@ -59,7 +60,7 @@ fn strip_rows(picture: Canvas, metres: Int, color: Rgb) -> List<Int> {
 }
 
 test "the profile is the right way up, and shows the climbs that stall a pig" {
-  red = pig_paths.stalled.color
+  red = symbols.stalled.color
   picture = chart_of(2, [Pig { launch: 0 }])
   expect strip_rows(picture, 500, red) == []
   expect strip_rows(picture, 1900, red)[0] < strip_rows(picture, 1100, red)[0]
@@ -69,7 +70,7 @@ test "the profile is the right way up, and shows the climbs that stall a pig" {
 test "a pig's number is in the middle of its longest run" {
   picture = chart_of(2, [Pig { launch: 0, slip: 0 }])
   (x, y) = (small.across.pixel_of(500), small.down.pixel_of(500))
-  expect packed(picture.at(x, y - 8)) == packed(pig_paths.moving.color)
+  expect packed(picture.at(x, y - 8)) == packed(symbols.moving.color)
   expect packed(picture.at(x, y)) == packed(shading.srgb(0x20140a))
 }
 
@@ -136,7 +137,7 @@ test "the plot is only red where a pig stalls" (flows: [Flow; 7], second_launch:
   (picture, tracks) =
     over_two_climbs(flows, [Pig { launch: 0 }, Pig { launch: second_launch, slip: 4000 }])
   stalls = tracks.flat_map(followed => followed.stalls())
-  (plot, red) = (small.plot(), pig_paths.stalled.color)
+  (plot, red) = (small.plot(), symbols.stalled.color)
   var strays = 0
   for y in plot.top..plot.bottom() {
     for x in plot.left..plot.right() {
@@ -209,15 +210,15 @@ test "every pig has a path, and the number that it has in the report" {
   ])
 
   // Each takes 8000 s, or 73.7 rows. Their numbers are a third and two thirds of the way along.
-  expect packed(picture.at(90 + 396, 141 + 66)) == packed(pig_paths.moving.color)
-  expect packed(picture.at(90 + 396, 240 + 66)) == packed(pig_paths.moving.color)
+  expect packed(picture.at(90 + 396, 141 + 66)) == packed(symbols.moving.color)
+  expect packed(picture.at(90 + 396, 240 + 66)) == packed(symbols.moving.color)
   expect has_text(picture, "1", 242, 166, :middle, 0x20140a)
   expect has_text(picture, "2", 377, 288, :middle, 0x20140a)
 }
 
 test "only the climb that stalls a pig is red, and the legend has the paths' colors" {
   picture = long_chart([Pig { launch: 7_200_000_000 }])
-  red = pig_paths.stalled.color
+  red = symbols.stalled.color
 
   // `strip_rows` goes by a line of 2000 m, so the climb is from 500 to 1000.
   expect [480, 520, 980, 1020].map(at => strip_rows(picture, at, red).is_empty())
@@ -227,12 +228,12 @@ test "only the climb that stalls a pig is red, and the legend has the paths' col
   expect packed(picture.at(stalled_end - 14, 121)) == packed(red)
   expect has_text(picture, "pig moving", stalled_end - 50, 121, :right)
   moving_end = stalled_end - 50 - lettering.width_of("pig moving") - 10
-  expect packed(picture.at(moving_end - 14, 121)) == packed(pig_paths.moving.color)
+  expect packed(picture.at(moving_end - 14, 121)) == packed(symbols.moving.color)
 }
 
 // The middle of this number in a small chart, or none if it isn't there or anything is over it.
 fn find_number(picture: Canvas, number: Int) -> (Int, Int)? {
-  var alone = Canvas(41, 13, pig_paths.moving.color)
+  var alone = Canvas(41, 13, symbols.moving.color)
   lettering.write(edit alone, "{number}", 20, 6, :middle, shading.srgb(0x20140a))
 
   // This takes in the edge of any digit that would come before or after it.
@@ -454,14 +455,13 @@ test "a pig that stalls with every surge of the flow is drawn in red" {
   followed = track.follow(Pig { launch: 0 }, line, grid)
   (picture, stalls) = (draw(line, grid, [followed], 640, 400), followed.stalls())
   expect stalls.size > 100
-  expect stalls.count(stall => not is_color(under(picture, stall.from), pig_paths.stalled.color))
-    == 0
+  expect stalls.count(stall => not is_color(under(picture, stall.from), symbols.stalled.color)) == 0
 }
 
 test "paths that run close together keep their color" {
   pigs = List.filled_by(4, i => Pig { launch: i * 36_000_000, slip: 0, drive: 1000 })
   picture = chart_of(1, pigs)
-  expect shown(picture, 100, 100 + each(0, 36, 72, 108)) == packed(pig_paths.moving.color)
+  expect shown(picture, 100, 100 + each(0, 36, 72, 108)) == packed(symbols.moving.color)
 }
 
 // The pixel of a small chart that this point of a track is in.
@@ -499,7 +499,7 @@ test "every cross, stall and path has its color" (flows: [Flow; 7], fleet: Fleet
     for point in ends_and_middle(stall.from, stall.to) {
       (x, y) = pixel_of(point)
       if crosses.any(cross => is_near(cross, x, y, 10)) { continue }
-      expect is_color(picture.at(x, y), pig_paths.stalled.color)
+      expect is_color(picture.at(x, y), symbols.stalled.color)
     }
   }
 
@@ -513,13 +513,13 @@ test "every cross, stall and path has its color" (flows: [Flow; 7], fleet: Fleet
         continue
       }
 
-      expect is_color(picture.at(x, y), pig_paths.moving.color)
+      expect is_color(picture.at(x, y), symbols.moving.color)
     }
   }
 }
 
 test "the 1 of a 10 isn't taken for a pig's number" {
-  var picture = Canvas(41, 13, pig_paths.moving.color)
+  var picture = Canvas(41, 13, symbols.moving.color)
   lettering.write(edit picture, "10", 20, 6, :middle, shading.srgb(0x20140a))
   expect find_number(picture, 10) == (20, 6) and find_number(picture, 1) is none
 }

@@ -5,7 +5,7 @@ import ./heat_map
 import ./layout { Layout }
 import ./lettering
 import ./pen { Pen, middle_of }
-import ./pig_paths
+import ./symbols
 import ./track { Track }
 import ./window_bars
 
@@ -19,12 +19,12 @@ pub fn draw(edit canvas: Canvas, layout: Layout, tracks: [Track], has_windows: B
   var right = plot.right()
   if tracks.any(track => track.ending == :no_flow) {
     right = write_before(edit canvas, "no flow", right, y)
-    pig_paths.draw_crosses(edit canvas, [middle_of(right - 8, y)])
+    symbols.draw_crosses(edit canvas, [middle_of(right - 8, y)])
     right -= 40
   }
 
-  right = line_entry(edit canvas, "stalled", pig_paths.stalled, right, y)
-  right = line_entry(edit canvas, "pig moving", pig_paths.moving, right, y)
+  right = line_entry(edit canvas, "stalled", symbols.stalled, right, y)
+  right = line_entry(edit canvas, "pig moving", symbols.moving, right, y)
   if has_windows { window_entry(edit canvas, plot.left, right, y) }
 }
 
@@ -54,7 +54,7 @@ fn draw_ramp(edit canvas: Canvas, bar: Rect) {
 // These return the x at which the next thing to the left can end.
 fn line_entry(edit canvas: Canvas, text: Str, pen: Pen, right: Int, y: Int) -> Int {
   end = write_before(edit canvas, text, right, y)
-  pig_paths.draw_outlined(edit canvas, pen, [[middle_of(end - 26, y), middle_of(end - 2, y)]])
+  symbols.draw_outlined(edit canvas, pen, [[middle_of(end - 26, y), middle_of(end - 2, y)]])
   end - 50
 }
 

@@ -3,18 +3,15 @@
 import shading { Vec2 }
 import ./band { Band, Spot }
 import ./canvas { Rect }
+import ./symbols { badge_radius }
 
 // A pig's number, which is a circle that's stretched by some pixels each way.
 pub data Badge { wanted: Spot, stretch: Size, path: List<Vec2> }
-pub const badge_radius = 11
 
 // These are pixels from a badge's middle to a path. Rounding the path to pixels adds less than one.
-const beside = 29    // It's no further than this from its own, if there's room.
-const nearby = 24    // It could seem to belong to one that's this near.
-const touching = 15  // Its circle may touch one that's this near.
-
-// How far a mark extends from its middle pixel.
-pub data Reach { across: Size, down: Size }
+const beside = 29  // It's no further than this from its own, if there's room.
+const nearby = 24  // It could seem to belong to one that's this near.
+const touching = badge_radius + symbols.path_reach + 1  // It may touch one that's this near.
 
 // A pixel is taken if a badge's circle would touch a mark from there. So trying a spot doesn't mean
 // looking at all that the badge would cover.
@@ -24,9 +21,10 @@ pub fn Room.new(plot: Rect) -> Room {
   Room { plot, is_taken: List.filled(plot.width * plot.height, false) }
 }
 
-// Reserves the pixels around a mark that runs straight down from `top` to `bottom`.
-pub fn Room.reserve(edit self, top: Spot, bottom: Spot, reach: Reach) {
-  (across, down) = (reach.across + badge_radius, reach.down + badge_radius)
+// Reserves the pixels around a mark that runs straight down from `top` to `bottom`. It extends by
+// `reach` each way, and by `stretch` more to each side.
+pub fn Room.reserve(edit self, top: Spot, bottom: Spot, reach: Size, stretch: Size = 0) {
+  (across, down) = (reach + stretch + badge_radius, reach + badge_radius)
   (left, right) = (max(top.x - across, @plot.left), min(top.x + across + 1, @plot.right()))
   for y in max(top.y - down, @plot.top)..min(bottom.y + down + 1, @plot.bottom()) {
     @is_taken[@plot.index_of(left, y)..@plot.index_of(right, y)].fill(true)
@@ -34,7 +32,7 @@ pub fn Room.reserve(edit self, top: Spot, bottom: Spot, reach: Reach) {
 }
 
 fn Room.reserve_badge(edit self, spot: Spot, stretch: Size) {
-  @reserve(spot, spot, Reach { across: badge_radius + stretch, down: badge_radius })
+  @reserve(spot, spot, badge_radius, stretch)
 }
 
 // A clear spot for each badge, or none if the plot is full. Those that fit by their paths go first,

@@ -5,8 +5,8 @@ import ./axes
 import ./canvas { Canvas, Rect }
 import ./layout { Layout, Scale, Span }
 import ./pen { Pen }
-import ./pig_paths
 import ./profile { Profile, Station }
+import ./symbols
 import ./ticks { Tick }
 import ./track { Track }
 import ./units
@@ -27,7 +27,7 @@ pub fn draw(edit canvas: Canvas, layout: Layout, line: Profile, tracks: [Track])
   pipe.draw(edit canvas, points)
 
   for segment in stalling_segments(tracks) {
-    Pen { ..pig_paths.stalled, width: 4 }.draw(edit canvas, points[segment..segment + 2])
+    Pen { ..symbols.stalled, width: 4 }.draw(edit canvas, points[segment..segment + 2])
   }
 
   for tick in elevation_ticks(layout, line) {
