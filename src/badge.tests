@@ -1,4 +1,4 @@
-import shading { vec2 }
+import ./canvas { Rect }
 
 // A pig that goes straight down the plot at x, and wants its number there.
 fn upright(x: Int) -> Badge {
@@ -7,8 +7,7 @@ fn upright(x: Int) -> Badge {
 
 // Where each number goes, across a plot that's as tall as a number.
 fn columns(width: Int, badges: [Badge]) -> List<Int?> {
-  var room = Room(Rect { left: 0, top: 0, width, height: 23 })
-  room.place(badges).map(spot => spot?.x)
+  place_all(badges, Room(Rect { left: 0, top: 0, width, height: 23 })).map(spot => spot?.x)
 }
 
 test "a number is where it's wanted, or else moves well away from another's path" {
