@@ -1,7 +1,7 @@
 import shading { Rgb, Vec2, vec2 }
 import ./lettering
 import ./pig { Pig }
-import ./profile { Station }
+import ./scenes { Extra, Flow, Stretch, packed }
 import ./simulation { Sample }
 import ./symbols
 import ./track { Stall }
@@ -16,8 +16,6 @@ fn chart_of(later_flow: Int, pigs: [Pig], width: Width = 640, height: Height = 4
 }
 
 const small = Layout(640, 400, Span { low: 0, high: 2000 }, Span { low: 0, high: 3600 })
-
-fn packed(color: Rgb) -> u32 { color.opaque().to_packed() }
 
 fn shown(picture: Canvas, metres: Int, seconds: Int) -> u32 {
   packed(picture.at(small.across.pixel_of(metres), small.down.pixel_of(seconds)))
@@ -40,15 +38,6 @@ test "a cross marks where a pig loses its flow" {
 test "a pig that's launched as the simulation ends is a dot, with no cross" {
   picture = chart_of(2, [Pig { launch: 3_600_000_000 }])
   expect shown(picture, 0, 3600) == packed(symbols.moving.color)
-}
-
-test "the ticks line up with the plot" {
-  picture = chart_of(2, [])
-  plot = small.plot()
-  expect picture.at(small.across.pixel_of(500), plot.bottom() + 3) != shading.white
-  expect picture.at(small.across.pixel_of(510), plot.bottom() + 3) == shading.white
-  expect picture.at(plot.left - 3, small.down.pixel_of(1200)) != shading.white
-  expect picture.at(plot.left - 3, small.down.pixel_of(1230)) == shading.white
 }
 
 // The rows of the elevation strip that have this color, at a distance.
@@ -80,8 +69,6 @@ test "the color bar runs from none at the bottom to full at the top" {
   expect picture.at(plot.right() + 35, plot.bottom() - 1) == heat_map.color_of(0)
 }
 
-type Extra = Int where 0 <= it <= 60
-type Flow = Int where -1 <= it <= 3
 type Launch = Int where 0 <= it <= 3_600_000_000
 
 test "any pig can be drawn, in a picture of any shape" (
@@ -180,19 +167,6 @@ fn long_chart(pigs: [Pig]) -> Canvas {
   rows = "7200,10000,0,1\n7200,18000,0,1\n28800,10000,0,1\n28800,18000,0,1"
   grid = simulation.parse("time_s,distance_m,holdup,velocity_m_s\n{rows}", line)
   draw(line, grid, pigs.map(pig => track.follow(pig, line, grid)), 640, 400)
-}
-
-test "the axes name their units, and each number is beside its value" {
-  (short, long) = (chart_of(2, []), long_chart([]))
-  expect has_text(short, "distance (m)", 310, 380, :middle)
-  expect has_text(short, "500", 200, 356, :middle)
-  expect has_text(short, "time (min)", 78, 121, :right) and has_text(short, "20", 76, 207, :right)
-  expect has_text(long, "distance (km)", 310, 380, :middle)
-  expect has_text(long, "12", 200, 356, :middle)
-  expect has_text(long, "time (h)", 78, 121, :right) and has_text(long, "4", 76, 207, :right)
-
-  // The strip's 57 rows, from row 44, run from 185 m down to -65 m.
-  expect has_text(long, "100", 76, 63, :right) and has_text(long, "0", 76, 86, :right)
 }
 
 test "the color bar's numbers are beside their colors" {
@@ -522,68 +496,6 @@ test "the 1 of a 10 isn't taken for a pig's number" {
   var picture = Canvas(41, 13, symbols.moving.color)
   lettering.write(edit picture, "10", 20, 6, :middle, shading.srgb(0x20140a))
   expect find_number(picture, 10) == (20, 6) and find_number(picture, 1) is none
-}
-
-// How many pixels around the picture's edge aren't blank, as they wouldn't be under a cut label.
-fn ink_on_edge(picture: Canvas) -> Int {
-  (right, bottom) = (picture.width - 1, picture.height - 1)
-  var inked = 0
-  for x in 0..=right {
-    inked += [0, bottom].count(y => picture.at(x, y) != shading.white)
-  }
-
-  for y in 0..=bottom {
-    inked += [0, right].count(x => picture.at(x, y) != shading.white)
-  }
-
-  inked
-}
-
-test "a long time label isn't cut off" {
-  // Two seconds of a run that's 200 days old has labels such as 17280000.5.
-  line = profile.parse("distance_m,elevation_m\n0,0\n10,0\n")
-  (first, last) = each(("17280000", "17280002"), ("123456780", "123456900"))
-  rows = "{first},0,0,1\n{first},10,0,1\n{last},0,0,1\n{last},10,0,1"
-  grid = simulation.parse("time_s,distance_m,holdup,velocity_m_s\n{rows}", line)
-  expect ink_on_edge(draw(line, grid, [], 640, 400)) == 0
-}
-
-// Part of an axis that may be tiny or huge, and anywhere from its start to its limit.
-type Stretch { thousandths: Thousandths, digit: Digit, power: Power }
-type Thousandths = Int where 0 <= it <= 1000
-type Digit = Int where 1 <= it <= 9
-type Power = Int where 0 <= it <= 15
-
-fn Stretch.ends(self, limit: Int) -> [Int; 2] {
-  length = min(@digit * Int(10).pow(@power), limit)
-  low = (limit - length) / 1000 * @thousandths
-  [low, low + length]
-}
-
-test "every label is whole, for any distances, elevations and times" (
-  along: Stretch,
-  up: Stretch,
-  during: Stretch,
-  wider: Extra,
-  taller: Extra,
-) {
-  (distances, heights) = (along.ends(100_000_000_000), up.ends(200_000_000_000))
-  highest = heights[0] + distances[1] - distances[0] + 1000  // Anything steeper is refused.
-  line = Profile.new(List.filled_by(2, i => Station {
-    distance: distances[i],
-    elevation: min(heights[i], highest) - 100_000_000_000,
-  }))
-
-  var samples = List<Sample>()
-  for time in during.ends(1_000_000_000_000_000) {
-    for distance in distances {
-      samples.push(Sample { time, distance, holdup: 0, velocity: 0 })
-    }
-  }
-
-  grid = Grid.new(samples)
-  followed = track.follow(Pig { launch: grid.times.first() }, line, grid)
-  expect ink_on_edge(draw(line, grid, [followed], 640 + wider, 400 + taller)) == 0
 }
 
 fn window_of(opens: Int, closes: Int) -> Window { Window { first: 0, last: 0, opens, closes } }

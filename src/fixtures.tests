@@ -26,3 +26,6 @@ pub fn grid_of(rows: [List<Int>], step: Int, spacing: Int = 1_000_000) -> Grid {
 
   Grid.new(samples)
 }
+
+// Each line of `points` is a distance and an elevation, in metres.
+pub fn profile_csv(points: Str) -> Text { "distance_m,elevation_m\n{points}\n" }
