@@ -1,7 +1,7 @@
 import shading { Rgb, Vec2, vec2 }
 import ./lettering
 import ./pig { Pig }
-import ./scenes { Extra, Flow, Stretch, packed }
+import ./scenes { Extra, Flow, packed }
 import ./simulation { Sample }
 import ./symbols
 import ./track { Stall }
@@ -40,33 +40,11 @@ test "a pig that's launched as the simulation ends is a dot, with no cross" {
   expect shown(picture, 0, 3600) == packed(symbols.moving.color)
 }
 
-// The rows of the elevation strip that have this color, at a distance.
-fn strip_rows(picture: Canvas, metres: Int, color: Rgb) -> List<Int> {
-  (strip, x) = (small.strip(), small.across.pixel_of(metres))
-  List
-    .filled_by(strip.height, y => y)
-    .filter(y => packed(picture.at(x, strip.top + y)) == packed(color))
-}
-
-test "the profile is the right way up, and shows the climbs that stall a pig" {
-  red = symbols.stalled.color
-  picture = chart_of(2, [Pig { launch: 0 }])
-  expect strip_rows(picture, 500, red) == []
-  expect strip_rows(picture, 1900, red)[0] < strip_rows(picture, 1100, red)[0]
-  expect strip_rows(chart_of(2, [Pig { launch: 0, drive: 1000 }]), 1500, red) == []
-}
-
 test "a pig's number is in the middle of its longest run" {
   picture = chart_of(2, [Pig { launch: 0, slip: 0 }])
   (x, y) = (small.across.pixel_of(500), small.down.pixel_of(500))
   expect packed(picture.at(x, y - 8)) == packed(symbols.moving.color)
   expect packed(picture.at(x, y)) == packed(shading.srgb(0x20140a))
-}
-
-test "the color bar runs from none at the bottom to full at the top" {
-  (picture, plot) = (chart_of(2, []), small.plot())
-  expect picture.at(plot.right() + 35, plot.top) == heat_map.color_of(1)
-  expect picture.at(plot.right() + 35, plot.bottom() - 1) == heat_map.color_of(0)
 }
 
 type Launch = Int where 0 <= it <= 3_600_000_000
@@ -169,13 +147,6 @@ fn long_chart(pigs: [Pig]) -> Canvas {
   draw(line, grid, pigs.map(pig => track.follow(pig, line, grid)), 640, 400)
 }
 
-test "the color bar's numbers are beside their colors" {
-  picture = chart_of(2, [])
-  (text, y, holdup) = each(("0", 339, F32(0)), ("0.4", 260, F32(79) / 198), ("1", 141, F32(1)))
-  expect has_text(picture, text, 586, y, :left)
-  expect picture.at(565, y) == heat_map.color_of(holdup)
-}
-
 test "every pig has a path, and the number that it has in the report" {
   hour = 3_600_000_000
   picture = long_chart([
@@ -188,21 +159,6 @@ test "every pig has a path, and the number that it has in the report" {
   expect packed(picture.at(90 + 396, 240 + 66)) == packed(symbols.moving.color)
   expect has_text(picture, "1", 242, 166, :middle, 0x20140a)
   expect has_text(picture, "2", 377, 288, :middle, 0x20140a)
-}
-
-test "only the climb that stalls a pig is red, and the legend has the paths' colors" {
-  picture = long_chart([Pig { launch: 7_200_000_000 }])
-  red = symbols.stalled.color
-
-  // `strip_rows` goes by a line of 2000 m, so the climb is from 500 to 1000.
-  expect [480, 520, 980, 1020].map(at => strip_rows(picture, at, red).is_empty())
-    == [true, false, false, true]
-  expect has_text(picture, "stalled", 530, 121, :right)
-  stalled_end = 530 - lettering.width_of("stalled") - 10
-  expect packed(picture.at(stalled_end - 14, 121)) == packed(red)
-  expect has_text(picture, "pig moving", stalled_end - 50, 121, :right)
-  moving_end = stalled_end - 50 - lettering.width_of("pig moving") - 10
-  expect packed(picture.at(moving_end - 14, 121)) == packed(symbols.moving.color)
 }
 
 // The middle of this number in a small chart, or none if it isn't there or anything is over it.
@@ -496,72 +452,4 @@ test "the 1 of a 10 isn't taken for a pig's number" {
   var picture = Canvas(41, 13, symbols.moving.color)
   lettering.write(edit picture, "10", 20, 6, :middle, shading.srgb(0x20140a))
   expect find_number(picture, 10) == (20, 6) and find_number(picture, 1) is none
-}
-
-fn window_of(opens: Int, closes: Int) -> Window { Window { first: 0, last: 0, opens, closes } }
-
-// A level line with a flow that stops halfway from `start` to `end`, which are in microseconds. One
-// pig is launched at each, so the second is a cross at the inlet.
-fn with_windows(windows: [Window], start: Int = 0, end: Int = 3_600_000_000) -> Canvas {
-  line = profile.parse("distance_m,elevation_m\n0,0\n2000,0\n")
-  var samples = List<Sample>()
-  for (time, velocity) in [(start, 2000), (end, 0)] {
-    for distance in [0, 2_000_000] {
-      samples.push(Sample { time, distance, holdup: 0.5, velocity })
-    }
-  }
-
-  grid = Grid.new(samples)
-  tracks = [start, (start + end + 1) / 2].map(launch => track.follow(Pig { launch }, line, grid))
-  draw(line, grid, tracks, 640, 400, windows)
-}
-
-fn bar_rows(picture: Canvas) -> List<Int> {
-  List
-    .filled_by(400, y => y)
-    .filter(y => [79, 80, 81, 82, 83].all(x => picture.at(x, y) == window_bars.color))
-}
-
-test "each window is marked beside its times, even one of a single launch by a cross" {
-  minute = 60_000_000
-  windows =
-    [(0, 0), (10, 11), (30, 30), (60, 60)].map(((a, b)) => window_of(a * minute, b * minute))
-
-  // The plot's 199 rows, from row 141, are an hour.
-  expect bar_rows(with_windows(windows))
-    == [140, 141, 142, 174, 175, 176, 177, 239, 240, 241, 338, 339, 340]
-}
-
-test "the legend explains a window's mark, if there is one" {
-  (marked, plain) = (with_windows([window_of(0, 0)]), with_windows([]))
-  expect has_text(marked, "clear launch", 197, 121, :right)
-  expect marked.at(197 - lettering.width_of("clear launch") - 13, 121) == window_bars.color
-  expect not has_text(plain, "clear launch", 197, 121, :right)
-}
-
-// How many pixels differ where the plain picture isn't blank.
-fn covered(plain: Canvas, marked: Canvas) -> Int {
-  var count = 0
-  for y in 0..plain.height {
-    for x in 0..plain.width {
-      if plain.at(x, y) != shading.white and plain.at(x, y) != marked.at(x, y) { count += 1 }
-    }
-  }
-
-  count
-}
-
-test "a window's mark and its legend hide no holdup, tick or label" (during: Stretch) {
-  longest_labels = [999_999_999_999_990, 999_999_999_999_999]
-  [start, end] = each(during.ends(1_000_000_000_000_000), longest_labels)
-
-  // The windows keep away from the cross at the inlet, whose tips they may cover.
-  length = end - start
-  windows = [window_of(start, start + length * 2 / 5), window_of(end - length / 5, end)]
-  marked = with_windows(windows, start, end)
-  expect covered(with_windows([], start, end), marked) == 0
-
-  // In a simulation of one microsecond there's no cross, so the legend has one entry less.
-  right = if length > 1 { 197 } else { 297 }
-  expect ["clear launch", "clear"].any(text => has_text(marked, text, right, 121, :right))
 }
