@@ -9,7 +9,8 @@ import ./lettering
 import ./pig { Pig }
 import ./profile
 import ./simulation { Grid, Sample }
-import ./track { Point, Track }
+import ./symbols
+import ./track { Point, Stall, Track }
 import ./units { Time, Velocity }
 import ./window { Window }
 
@@ -18,6 +19,9 @@ pub const hour = 60 * minute
 
 // A kilometre of level pipe, and one that climbs at 10%.
 pub const one_climb = "0,0\n1000,0\n2000,100"
+
+// Two kilometres, with climbs of 10% and 30%.
+pub const two_climbs = "0,0\n300,0\n900,60\n1200,60\n2000,300"
 
 // From 10 km to 18 km, and from 2 h to 8 h, in a flow of 1 m/s. Only its second quarter is steep.
 pub const long_line = "10000,-40\n12000,-40\n14000,160\n18000,160"
@@ -29,6 +33,24 @@ pub type Flow = Int where -1 <= it <= 3
 // Spreads these flows evenly from the start of an hour to its end.
 pub fn hour_of(flows: [Flow]) -> List<(Time, Velocity)> {
   List.filled_by(flows.size, i => (i * hour / (flows.size - 1), flows[i] * 1000))
+}
+
+// Takes each of these velocities in turn, over and over, for `step` each.
+pub fn surging(velocities: [Velocity], step: Time, until: Time) -> List<(Time, Velocity)> {
+  List.filled_by(until / step + 1, i => (i * step, velocities[i % velocities.size]))
+}
+
+// These are drawn from few values, so that pigs often share a path or a stall.
+pub type Entrant { minute: Minute, is_slow: Bool, is_strong: Bool }
+type Minute = Int where 0 <= it <= 60
+pub type Fleet = List<Entrant> where 1 <= it.size <= 12
+
+pub fn Entrant.pig(self) -> Pig {
+  Pig {
+    launch: @minute * minute,
+    slip: if @is_slow { 4000 } else { 500 },
+    drive: if @is_strong { 4000 } else { 500 },
+  }
 }
 
 // A chart, with the points at its plot's top left and bottom right.
@@ -91,6 +113,29 @@ pub fn Scene.pixel_of(self, point: Point) -> (Int, Int) {
   )
 }
 
+// A rectangle in the picture, by two opposite corners.
+pub data Area { low: Vec2, high: Vec2 }
+
+pub fn Area.around(top: Vec2, bottom: Vec2, across: F32, down: F32) -> Area {
+  Area { low: top - vec2(across, down), high: bottom + vec2(across, down) }
+}
+
+// For each stall, what's within `reach` pixels of it, both across and down.
+pub fn Scene.around_stalls(self, reach: F32) -> List<Area> {
+  @stalls().map(stall => Area.around(@place(stall.from), @place(stall.to), reach, reach))
+}
+
+// The same for the middle of each cross.
+pub fn Scene.around_crosses(self, reach: F32) -> List<Area> {
+  @crosses().map(cross => Area.around(@place(cross), @place(cross), reach, reach))
+}
+
+pub fn Scene.stalls(self) -> List<Stall> { @tracks.flat_map(followed => followed.stalls()) }
+
+pub fn Scene.crosses(self) -> List<Point> {
+  @tracks.filter(followed => followed.ending == :no_flow).map(followed => followed.end)
+}
+
 // The color of a pig's number.
 pub const badge_ink: u32 = 0x20140a
 
@@ -119,7 +164,46 @@ pub fn Scene.has_text(
   inked > 0
 }
 
+// The middle of a pig's number, or none if it isn't there or anything is over it.
+pub fn find_number(picture: Canvas, number: Int) -> (Int, Int)? {
+  var alone = Canvas(41, 13, symbols.moving.color)
+  lettering.write(edit alone, "{number}", 20, 6, :middle, shading.srgb(badge_ink))
+
+  // This takes in the edge of any digit that would come before or after it.
+  reach = lettering.width_of("{number}") / 2 + 3
+  for y in 6..picture.height - 6 {
+    for x in reach..picture.width - reach {
+      if has_copy(picture, x, y, alone, reach) { return (x, y) }
+    }
+  }
+
+  none
+}
+
+fn has_copy(picture: Canvas, x: Int, y: Int, alone: Canvas, reach: Int) -> Bool {
+  for down in -5..=5 {
+    for across in -reach..=reach {
+      if not is_color(picture.at(x + across, y + down), alone.at(20 + across, 6 + down)) {
+        return false
+      }
+    }
+  }
+
+  true
+}
+
+test "the 1 of a 10 isn't taken for a pig's number" {
+  var picture = Canvas(41, 13, symbols.moving.color)
+  lettering.write(edit picture, "10", 20, 6, :middle, shading.srgb(badge_ink))
+  expect find_number(picture, 10) == (20, 6) and find_number(picture, 1) is none
+}
+
 pub fn packed(color: Rgb) -> u32 { color.opaque().to_packed() }
+
+pub fn is_color(pixel: Rgb, color: Rgb) -> Bool {
+  off = pixel - color
+  off.r.abs() + off.g.abs() + off.b.abs() < 0.001
+}
 
 // Pixels to add to the smallest picture's width or height.
 pub type Extra = Int where 0 <= it <= 60
