@@ -40,6 +40,8 @@ pub fn surging(velocities: [Velocity], step: Time, until: Time) -> List<(Time, V
   List.filled_by(until / step + 1, i => (i * step, velocities[i % velocities.size]))
 }
 
+pub type Launch = Int where 0 <= it <= hour
+
 // These are drawn from few values, so that pigs often share a path or a stall.
 pub type Entrant { minute: Minute, is_slow: Bool, is_strong: Bool }
 type Minute = Int where 0 <= it <= 60
@@ -113,11 +115,21 @@ pub fn Scene.pixel_of(self, point: Point) -> (Int, Int) {
   )
 }
 
+pub fn Scene.color_at(self, point: Point) -> Rgb {
+  (x, y) = @pixel_of(point)
+  @picture.at(x, y)
+}
+
 // A rectangle in the picture, by two opposite corners.
 pub data Area { low: Vec2, high: Vec2 }
 
 pub fn Area.around(top: Vec2, bottom: Vec2, across: F32, down: F32) -> Area {
   Area { low: top - vec2(across, down), high: bottom + vec2(across, down) }
+}
+
+// Whether it has this pixel's middle.
+pub fn Area.has(self, x: Int, y: Int) -> Bool {
+  @low.x <= F32(x) + 0.5 <= @high.x and @low.y <= F32(y) + 0.5 <= @high.y
 }
 
 // For each stall, what's within `reach` pixels of it, both across and down.
