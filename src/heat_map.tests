@@ -1,59 +1,10 @@
 import random
 import ./layout { Span }
+import ./scenes { packed }
 import ./simulation { Sample }
 
-// Paints a grid whose samples are evenly spread over the plot.
-fn painted(rows: Int, columns: Int, holdup: fn(Int, Int) -> F64) -> (Canvas, Layout) {
-  grid = Grid.new(List.filled_by(rows * columns, i => Sample {
-    time: i / columns * 1000,
-    distance: i % columns * 1000,
-    holdup: holdup(i / columns, i % columns),
-    velocity: 0,
-  }))
-
-  distances = Span { low: 0, high: grid.distances.last() }
-  small = Layout(640, 400, distances, Span { low: 0, high: grid.times.last() })
-  var picture = Canvas(640, 400, shading.white)
-  paint(edit picture, small, grid)
-  (picture, small)
-}
-
-fn packed(color: Rgb) -> u32 { color.opaque().to_packed() }
-
-fn shown(picture: Canvas, small: Layout, distance: Int, time: Int) -> u32 {
-  packed(picture.at(small.across.pixel_of(distance), small.down.pixel_of(time)))
-}
-
-test "wetter is always darker" {
-  percent = each(0..100)
-  (drier, wetter) = (color_of(F32(percent) / 100), color_of(F32(percent + 1) / 100))
-  expect wetter.r < drier.r and wetter.g < drier.g
-}
-
-test "distance runs across and time down, and holdup is held between none and full" {
-  (picture, small) = painted(2, 2, (row, column) => [[-0.2, 0.25], [0.5, 1e30]][row][column])
-  expect shown(picture, small, 0, 0) == packed(srgb(0xfbf8e6))
-  expect shown(picture, small, 1000, 0) == packed(color_of(0.25))
-  expect shown(picture, small, 0, 1000) == packed(color_of(0.5))
-  expect shown(picture, small, 1000, 1000) == packed(srgb(0x0b1747))
-}
-
-test "holdup is interpolated between samples" {
-  (picture, small) = painted(2, 2, (_, column) => F64(column))
-  plot = small.plot()
-  expect packed(picture.at(plot.left + 110, plot.top + 50)) == packed(color_of(110.5 / 440))
-}
-
-test "a slug that's smaller than a pixel still shows" {
-  at = each(0, 1, 777, 778, 1999)
-  (wide, across) = painted(2, 2000, (row, column) => if row == 1 and column == at { 1 } else { 0 })
-  expect shown(wide, across, at * 1000, 1000) == packed(color_of(1))
-  (tall, down) = painted(2000, 2, (row, column) => if row == at and column == 1 { 1 } else { 0 })
-  expect shown(tall, down, 1000, at * 1000) == packed(color_of(1))
-}
-
 // A grid with these times and distances, painted for a line that runs along `line`.
-fn painted_on(
+fn painted(
   times: [Int],
   distances: [Int],
   line: Span,
@@ -66,10 +17,54 @@ fn painted_on(
     }
   }
 
-  small = Layout(640, 400, line, Span { low: times[0], high: times[times.size - 1] })
+  small = Layout(640, 400, line, span_of(times))
   var picture = Canvas(640, 400, shading.white)
   paint(edit picture, small, Grid.new(samples))
   (picture, small)
+}
+
+fn evenly_spread(count: Int) -> List<Int> { List.filled_by(count, i => i * 1000) }
+fn span_of(places: [Int]) -> Span { Span { low: places[0], high: places[places.size - 1] } }
+
+const two = evenly_spread(2)
+
+fn shown(picture: Canvas, small: Layout, distance: Int, time: Int) -> u32 {
+  packed(picture.at(small.across.pixel_of(distance), small.down.pixel_of(time)))
+}
+
+test "wetter is always darker" {
+  percent = each(0..100)
+  (drier, wetter) = (color_of(F32(percent) / 100), color_of(F32(percent + 1) / 100))
+  expect wetter.r < drier.r and wetter.g < drier.g
+}
+
+test "distance runs across and time down, and holdup is held between none and full" {
+  (picture, small) =
+    painted(two, two, span_of(two), (row, column) => [[-0.2, 0.25], [0.5, 1e30]][row][column])
+  expect shown(picture, small, 0, 0) == packed(srgb(0xfbf8e6))
+  expect shown(picture, small, 1000, 0) == packed(color_of(0.25))
+  expect shown(picture, small, 0, 1000) == packed(color_of(0.5))
+  expect shown(picture, small, 1000, 1000) == packed(srgb(0x0b1747))
+}
+
+test "holdup is interpolated between samples" {
+  (picture, small) = painted(two, two, span_of(two), (_, column) => F64(column))
+  plot = small.plot()
+  expect packed(picture.at(plot.left + 110, plot.top + 50)) == packed(color_of(110.5 / 440))
+}
+
+test "a slug that's smaller than a pixel still shows" {
+  (at, many) = (each(0, 1, 777, 778, 1999), evenly_spread(2000))
+  (wide, across) = painted(two, many, span_of(many), (row, column) => {
+    if row == 1 and column == at { 1 } else { 0 }
+  })
+
+  expect shown(wide, across, at * 1000, 1000) == packed(color_of(1))
+  (tall, down) = painted(many, two, span_of(two), (row, column) => {
+    if row == at and column == 1 { 1 } else { 0 }
+  })
+
+  expect shown(tall, down, 1000, at * 1000) == packed(color_of(1))
 }
 
 test "a slug shows on uneven steps, in a grid that's longer or shorter than the line" {
@@ -77,7 +72,7 @@ test "a slug shows on uneven steps, in a grid that's longer or shorter than the 
   distances = [10_000, 10_001, 10_002, 40_000, 40_001, 89_999, 90_000]
   (low, high) = each((10_000, 90_000), (0, 100_000), (10_001, 89_999), (39_000, 200_000))
   at = each(0..7)
-  (picture, small) = painted_on(times, distances, Span { low, high }, (row, column) => {
+  (picture, small) = painted(times, distances, Span { low, high }, (row, column) => {
     if row == 6 - at and column == at { 1 } else { 0 }
   })
 
@@ -89,11 +84,10 @@ test "a slug shows on uneven steps, in a grid that's longer or shorter than the 
 }
 
 test "a thin slug at the end of the line shows, though its sample is a millimetre beyond it" {
-  distances = List.filled_by(2001, i => i * 1000)
+  distances = evenly_spread(2001)
   at = each(0, 2000)
   line = Span { low: 1, high: 1_999_999 }
-  (picture, small) =
-    painted_on([0, 1000], distances, line, (_, column) => if column == at { 1 } else { 0 })
+  (picture, small) = painted(two, distances, line, (_, column) => if column == at { 1 } else { 0 })
   expect shown(picture, small, distances[at], 500) == packed(color_of(1))
 }
 
@@ -178,7 +172,7 @@ test "any grid is painted as a plain model says" (
 
   var rng = random.new(seed)
   holdups = distances.map(_ => times.map(_ => rng.float() * 1.4 - 0.2))
-  (picture, small) = painted_on(times, distances, line, (row, column) => holdups[column][row])
+  (picture, small) = painted(times, distances, line, (row, column) => holdups[column][row])
 
   plot = small.plot()
   for y in pixels_to_check(times, small.down) {
