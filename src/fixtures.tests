@@ -29,3 +29,16 @@ pub fn grid_of(rows: [List<Int>], step: Int, spacing: Int = 1_000_000) -> Grid {
 
 // Each line of `points` is a distance and an elevation, in metres.
 pub fn profile_csv(points: Str) -> Text { "distance_m,elevation_m\n{points}\n" }
+
+// Times in seconds, each with a flow in metres a second that's the same all along the line.
+pub type Flows = List<(Int, F64)>
+
+// The distances are in metres, as they're to be written.
+pub fn simulation_csv(flows: Flows, distances: [Str], holdup: F64) -> Text {
+  var text = "time_s,distance_m,holdup,velocity_m_s\n"
+  for (time, flow) in flows {
+    for distance in distances { text += "{time},{distance},{holdup},{flow}\n" }
+  }
+
+  text
+}

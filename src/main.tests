@@ -1,5 +1,6 @@
 // These tests run the real main on a simulated machine.
 import server/scenarios { CommandResult, read_file, read_file_bytes, run_command, write_file }
+import ./fixtures { Flows, profile_csv, simulation_csv }
 
 // A kilometre of level pipe, and then a kilometre that climbs at 10%.
 const line_csv = "distance_m,elevation_m\n0,0\n1000,0\n2000,100\n"
@@ -15,7 +16,11 @@ const flow_csv = """
   3600,2000,0,2
   """
 
-const small = "--width 640 --height 400 -o c.ppm"
+const small_size = "--width 640 --height 400"
+
+// These options save a small chart where `saved_chart` looks for it.
+const chart_file = "c.ppm"
+const save_chart = "{small_size} -o {chart_file}"
 
 fn with_tool(scene: fn()) {
   scenarios.run(
@@ -26,15 +31,27 @@ fn with_tool(scene: fn()) {
   )
 }
 
+// Replaces both files. The flow is sampled at each end of the line, unless there are `distances`.
+fn write_inputs(points: Str, flows: Flows, distances: [Str] = [], holdup: F64 = 0.3) {
+  surveyed = points.split('\n').map(point => point.cut(',').0)
+  ends = [surveyed[0], surveyed[surveyed.size - 1]]
+  sampled = if distances.is_empty() { ends[..] } else { distances }
+  write_file("line.csv", profile_csv(points))
+  write_file("flow.csv", simulation_csv(flows, sampled, holdup))
+}
+
+fn steady(seconds: Int, flow: F64 = 1) -> Flows { [(0, flow), (seconds, flow)] }
+
 fn refused(message: Str) -> CommandResult {
   CommandResult { exit_code: 2, stderr: "holdup: {message}\n" }
 }
 
-fn saved_chart() -> List<u8> { read_file_bytes("c.ppm") else panic("there's no chart") }
+fn saved_chart() -> List<u8> { read_file_bytes(chart_file) else panic("there's no chart") }
+fn has_no_chart() -> Bool { read_file_bytes(chart_file) is none }
 
 test "the chart is saved at the size that's asked for" with scenarios {
   with_tool(() => {
-    expect run_command("line.csv flow.csv {small}") == CommandResult {}
+    expect run_command("line.csv flow.csv {save_chart}") == CommandResult {}
     header = "P6\n640 400\n255\n"
     expect saved_chart().starts_with(header) and saved_chart().size == header.size + 640 * 400 * 3
     expect run_command("line.csv flow.csv --width {each(639, 10_001)}").stderr
@@ -54,17 +71,11 @@ fn plotted(ppm: [u8], across: F64, down: F64) -> Int {
 test "the saved chart spans the line and the simulation, wherever they start" with scenarios {
   with_tool(() => {
     // The grid runs a kilometre past each end of the line, and has one slug that's 2 m long.
-    write_file("line.csv", "distance_m,elevation_m\n5000,0\n6000,0\n7000,100\n")
-    var rows = "time_s,distance_m,holdup,velocity_m_s\n"
-    for (time, flow) in [(7200, 1), (8999, 1), (9001, 2), (10_800, 2)] {
-      for distance in [4000, 5200, 5201, 5202, 8000] {
-        holdup = if time == 10_800 and distance == 5201 { 1 } else { 0 }
-        rows += "{time},{distance},{holdup},{flow}\n"
-      }
-    }
-
-    write_file("x", rows)
-    expect run_command("line.csv x {small} --pig 2h,slip=0").stderr
+    write_file("line.csv", profile_csv("5000,0\n6000,0\n7000,100"))
+    flows: Flows = [(7200, 1), (8999, 1), (9001, 2), (10_800, 2)]
+    rows = simulation_csv(flows, ["4000", "5200", "5201", "5202", "8000"], holdup: 0)
+    write_file("x", rows.replace("10800,5201,0,", "10800,5201,1,"))
+    expect run_command("line.csv x {save_chart} --pig 2h,slip=0").stderr
       .contains("stalls at 6000 m from 2:16:40 to 2:30:00\n  arrives at 2:38:20\n")
     ppm = saved_chart()
     (dry, full, moving, stalled) = (0xfbf8e6, 0x0b1747, 0xffa600, 0xe4173e)
@@ -78,7 +89,7 @@ test "the saved chart spans the line and the simulation, wherever they start" wi
 test "each pig's run is reported" with scenarios {
   with_tool(() => {
     pigs = "--pig 0,slip=20 -p 100s,slip=0,drive=10 --pig 59m"
-    expect run_command("line.csv flow.csv {small} {pigs}") == CommandResult {
+    expect run_command("line.csv flow.csv {save_chart} {pigs}") == CommandResult {
       stderr: """
         pig 1: launched at 0:00:00, with 20% slip and 5% drive
           stalls at 1000 m from 0:20:50 to 0:30:00
@@ -95,13 +106,10 @@ test "each pig's run is reported" with scenarios {
 
 test "each stall is reported once, even one that outlasts the simulation" with scenarios {
   with_tool(() => {
-    var rows = "time_s,distance_m,holdup,velocity_m_s\n"
-    for i, flow in [1, 1, 1, 1, 1, 1, 1, 2, 0, -1, 1] {
-      rows += "{i * 200},0,0,{flow}\n{i * 200},2000,0,{flow}\n"
-    }
-
-    write_file("x", rows)
-    expect run_command("line.csv x {small} --pig 0,slip=0") == CommandResult {
+    speeds: List<F64> = [1, 1, 1, 1, 1, 1, 1, 2, 0, -1, 1]
+    flows = List.filled_by(speeds.size, i => (i * 200, speeds[i]))
+    write_file("x", simulation_csv(flows, ["0", "2000"], holdup: 0))
+    expect run_command("line.csv x {save_chart} --pig 0,slip=0") == CommandResult {
       stderr: """
         pig 1: launched at 0:00:00, with 0% slip and 5% drive
           stalls at 1000 m from 0:16:40 to 0:21:40
@@ -115,15 +123,9 @@ test "each stall is reported once, even one that outlasts the simulation" with s
 
 test "a pig that stalls with each surge is reported beside one that arrives" with scenarios {
   with_tool(() => {
-    write_file("line.csv", "distance_m,elevation_m\n0,0\n10000,600\n")
-    var rows = "time_s,distance_m,holdup,velocity_m_s\n"
-    for i in 0..=72 {
-      flow = if i % 2 == 0 { 1.5 } else { 0.8 }
-      rows += "{i * 200},0,0.3,{flow}\n{i * 200},10000,0.3,{flow}\n"
-    }
-
-    write_file("flow.csv", rows)
-    ended = run_command("line.csv flow.csv {small} --pig 1h --pig 0,drive=10")
+    surges = List.filled_by(73, i => (i * 200, if i % 2 == 0 { 1.5 } else { 0.8 }))
+    write_inputs("0,0\n10000,600", surges)
+    ended = run_command("line.csv flow.csv {save_chart} --pig 1h --pig 0,drive=10")
     expect ended.exit_code == 0 and ended.stderr.count("stalls at") == 27
     expect ended.stderr.ends_with("""
         is still in the line, at 7694.999 m, when the simulation ends at 4:00:00
@@ -136,24 +138,25 @@ test "a pig that stalls with each surge is reported beside one that arrives" wit
 
 test "a pig that never leaves the inlet is reported beside one that arrives" with scenarios {
   with_tool(() => {
-    write_flows("0,0\n10,2\n1000,2", [(0, 1), (3000, 1)], length: 1000)
-    expect run_command("line.csv flow.csv {small} --pig 0 --pig 980,drive=30") == CommandResult {
-      stderr: """
-        pig 1: launched at 0:00:00, with 5% slip and 5% drive
-          stalls at 0 m from 0:00:00 to 0:50:00
-          is still in the line, at 0 m, when the simulation ends at 0:50:00
-        pig 2: launched at 0:16:20, with 5% slip and 30% drive
-          arrives at 0:33:53
+    write_inputs("0,0\n10,2\n1000,2", steady(3000))
+    expect run_command("line.csv flow.csv {save_chart} --pig 0 --pig 980,drive=30")
+      == CommandResult {
+        stderr: """
+          pig 1: launched at 0:00:00, with 5% slip and 5% drive
+            stalls at 0 m from 0:00:00 to 0:50:00
+            is still in the line, at 0 m, when the simulation ends at 0:50:00
+          pig 2: launched at 0:16:20, with 5% slip and 30% drive
+            arrives at 0:33:53
 
-        """,
-    }
+          """,
+      }
   })
 }
 
 test "a pig's place is reported as the profile measures it, and not from the inlet" with scenarios {
   with_tool(() => {
-    write_file("x", "distance_m,elevation_m\n500,0\n2000,0\n")
-    expect run_command("x flow.csv {small} --pig 59m,slip=0").stderr
+    write_file("x", profile_csv("500,0\n2000,0"))
+    expect run_command("x flow.csv {save_chart} --pig 59m,slip=0").stderr
       .ends_with("  is still in the line, at 620 m, when the simulation ends at 1:00:00\n")
   })
 }
@@ -161,36 +164,25 @@ test "a pig's place is reported as the profile measures it, and not from the inl
 test "a pig that loses its flow on the level is reported" with scenarios {
   with_tool(() => {
     write_file("x", flow_csv.replace("0,1000,0,1", "0,1000,0,-0.1"))
-    expect run_command("line.csv x {small} --pig 0,slip=0").stderr
+    expect run_command("line.csv x {save_chart} --pig 0,slip=0").stderr
       .ends_with("  has no forward flow at 500 m at 0:08:20, and isn't followed further\n")
   })
 }
 
 test "a launch outside the simulation is refused, and nothing is saved" with scenarios {
   with_tool(() => {
-    expect run_command("line.csv flow.csv {small} --pig 2h")
+    expect run_command("line.csv flow.csv {save_chart} --pig 2h")
       == refused("--pig 2h: the simulation only runs from 0 s to 3600 s")
-    expect read_file_bytes("c.ppm") is none
+    expect has_no_chart()
   })
 }
 
 test "holdup that's out of range gets a warning" with scenarios {
   with_tool(() => {
     write_file("x", flow_csv.replace("3600,1000,1,", "3600,1000,{each("85", "-0.01")},"))
-    expect run_command("line.csv x {small}")
+    expect run_command("line.csv x {save_chart}")
       == CommandResult { stderr: "holdup: warning: holdup is outside 0 to 1 in 1 of 6 rows\n" }
   })
-}
-
-// Writes a profile of these points, and ten hours of steady flow between two distances.
-fn write_inputs(points: Str, from: Str, to: Str, flow: Int = 1, holdup: F64 = 0.3) {
-  write_file("line.csv", "distance_m,elevation_m\n{points}\n")
-  var rows = "time_s,distance_m,holdup,velocity_m_s\n"
-  for time in [0, 36_000] {
-    rows += "{time},{from},{holdup},{flow}\n{time},{to},{holdup},{flow}\n"
-  }
-
-  write_file("flow.csv", rows)
 }
 
 fn refused_as_too_steep(change: Str) -> CommandResult {
@@ -201,31 +193,31 @@ fn refused_as_too_steep(change: Str) -> CommandResult {
 
 test "a profile in kilometres that rises by more than its length is refused" with scenarios {
   with_tool(() => {
-    write_inputs("0,-300\n40,-300\n40.3,-5", "0", "40300", flow: 2)
-    expect run_command("line.csv flow.csv {each(small, "")} --pig 0")
+    write_inputs("0,-300\n40,-300\n40.3,-5", steady(36_000, flow: 2), ["0", "40300"])
+    expect run_command("line.csv flow.csv {each(save_chart, "")} --pig 0")
       == refused_as_too_steep("295 m between 40 m and 40.3 m")
-    expect read_file_bytes("c.ppm") is none
+    expect has_no_chart()
   })
 }
 
 test "the first segment that's too short is named, even if it falls" with scenarios {
   with_tool(() => {
-    write_inputs("0,100\n100,100\n110,88.999\n120,500", "0", "120")
-    expect run_command("line.csv flow.csv {small}")
+    write_inputs("0,100\n100,100\n110,88.999\n120,500", steady(36_000))
+    expect run_command("line.csv flow.csv {save_chart}")
       == refused_as_too_steep("11.001 m between 100 m and 110 m")
-    expect read_file_bytes("c.ppm") is none
+    expect has_no_chart()
   })
 }
 
 test "a riser may rise 1 m more than its length, to the nearest millimetre" with scenarios {
   with_tool(() => {
-    write_inputs("0,0\n100,0\n110,11", "0", "110")
-    expect run_command("line.csv flow.csv {small} --pig 0,slip=0,drive=110") == CommandResult {
+    write_inputs("0,0\n100,0\n110,11", steady(36_000))
+    expect run_command("line.csv flow.csv {save_chart} --pig 0,slip=0,drive=110") == CommandResult {
       stderr: "pig 1: launched at 0:00:00, with 0% slip and 110% drive\n  arrives at 0:01:50\n",
     }
 
-    write_inputs("0,0\n100,0\n110,11.0004", "0", "110")
-    expect run_command("line.csv flow.csv {small} --pig 0,slip=0") == CommandResult {
+    write_inputs("0,0\n100,0\n110,11.0004", steady(36_000))
+    expect run_command("line.csv flow.csv {save_chart} --pig 0,slip=0") == CommandResult {
       stderr: """
         pig 1: launched at 0:00:00, with 0% slip and 5% drive
           stalls at 100 m from 0:01:40 to 10:00:00
@@ -242,8 +234,8 @@ fn length_warning(covered: Str, line: Str) -> Text {
 
 test "a level profile in kilometres is charted, with a warning after the reports" with scenarios {
   with_tool(() => {
-    write_inputs("0,0\n40.35,0.5", "0", "40350", flow: 2)
-    expect run_command("line.csv flow.csv {small} --pig 0") == CommandResult {
+    write_inputs("0,0\n40.35,0.5", steady(36_000, flow: 2), ["0", "40350"])
+    expect run_command("line.csv flow.csv {save_chart} --pig 0") == CommandResult {
       stderr: "pig 1: launched at 0:00:00, with 5% slip and 5% drive\n  arrives at 0:00:21\n"
         + length_warning("0 m to 40350 m", "0 m to 40.35 m"),
     }
@@ -254,21 +246,21 @@ test "a level profile in kilometres is charted, with a warning after the reports
 
 test "a simulation may span twice the line's length without a warning, and no more" with scenarios {
   with_tool(() => {
-    write_inputs("1000,0\n2000,0", "500", "2500")
-    expect run_command("line.csv flow.csv {small} --pig 0,slip=0") == CommandResult {
+    write_inputs("1000,0\n2000,0", steady(36_000), ["500", "2500"])
+    expect run_command("line.csv flow.csv {save_chart} --pig 0,slip=0") == CommandResult {
       stderr: "pig 1: launched at 0:00:00, with 0% slip and 5% drive\n  arrives at 0:16:40\n",
     }
 
-    write_inputs("1000,0\n2000,0", "500", "2500.001")
-    expect run_command("line.csv flow.csv {small}")
+    write_inputs("1000,0\n2000,0", steady(36_000), ["500", "2500.001"])
+    expect run_command("line.csv flow.csv {save_chart}")
       == CommandResult { stderr: length_warning("500 m to 2500.001 m", "1000 m to 2000 m") }
   })
 }
 
 test "the warning about the line's length comes before the one about holdup" with scenarios {
   with_tool(() => {
-    write_inputs("0,0\n1000,0", "0", "3280.84", holdup: 30)
-    expect run_command("line.csv flow.csv {small}") == CommandResult {
+    write_inputs("0,0\n1000,0", steady(36_000), ["0", "3280.84"], holdup: 30)
+    expect run_command("line.csv flow.csv {save_chart}") == CommandResult {
       stderr: length_warning("0 m to 3280.84 m", "0 m to 1000 m")
         + "holdup: warning: holdup is outside 0 to 1 in 4 of 4 rows\n",
     }
@@ -294,8 +286,8 @@ test "a warning comes just if more of the simulation is off the line than on it"
     beyond = each(after, tie, tie + 1)
     (inlet, outlet) = (first + before, first + before + length)
     points = "{in_metres(inlet)},0\n{in_metres(outlet)},0"
-    write_inputs(points, in_metres(first), in_metres(outlet + beyond))
-    ended = run_command("line.csv flow.csv {small} {if has_pig { "--pig 0" } else { "" }}")
+    write_inputs(points, steady(36_000), [in_metres(first), in_metres(outlet + beyond)])
+    ended = run_command("line.csv flow.csv {save_chart} {if has_pig { "--pig 0" } else { "" }}")
     expect ended.exit_code == 0 and saved_chart().starts_with("P6\n640 400\n")
     expect ended.stderr.starts_with("pig 1: ") == has_pig
     expect ended.stderr.count("holdup: warning: the simulation covers ")
@@ -309,19 +301,27 @@ type Metres = Int where 1 <= it <= 50_000
 type Gradient = Int where -100 <= it <= 100
 type Route = List<Segment> where 1 <= it.size <= 4
 
+fn length_of(route: Route) -> Int { route.sum(segment => segment.length) }
+
+// A profile's points. Each distance is followed by `exponent`, so "e-3" gives kilometres.
+fn points_of(route: Route, inlet: Int = 0, exponent: Str = "") -> Text {
+  var distance = inlet, centimetres = 0, points = "{inlet}{exponent},0"
+  for segment in route {
+    distance += segment.length
+    centimetres += segment.length * segment.gradient
+    points += "\n{distance}{exponent},{centimetres}e-2"
+  }
+
+  points
+}
+
 test "no profile in kilometres gets an answer without a word" (inlet: Metres, route: Route)
     with scenarios {
   with_tool(() => {
-    var distance: Int = inlet, centimetres = 0, points = "{inlet}e-3,0"
-    for segment in route {
-      distance += segment.length
-      centimetres += segment.length * segment.gradient
-      points += "\n{distance}e-3,{centimetres}e-2"
-    }
-
-    write_inputs(points, "{inlet}", "{distance}")
-    ended = run_command("line.csv flow.csv {small} --pig 0")
-    if read_file_bytes("c.ppm") is none {
+    in_kilometres = points_of(route, inlet, "e-3")
+    write_inputs(in_kilometres, steady(36_000), ["{inlet}", "{inlet + length_of(route)}"])
+    ended = run_command("line.csv flow.csv {save_chart} --pig 0")
+    if has_no_chart() {
       expect ended.exit_code == 2 and not ended.stderr.contains("pig 1")
     } else {
       expect ended.exit_code == 0 and ended.stderr.contains("but the line only runs from")
@@ -342,7 +342,7 @@ test "the chart doesn't go over an input, or to a terminal" with scenarios {
 
 test "a chart that can't be saved is a failure" with scenarios {
   with_tool(() => {
-    ended = run_command("line.csv flow.csv --width 640 --height 400 -o nowhere/c.ppm")
+    ended = run_command("line.csv flow.csv {small_size} -o nowhere/c.ppm")
     expect ended.exit_code == 1 and ended.stderr.starts_with("holdup: can't write the chart: ")
   })
 }
@@ -367,7 +367,7 @@ test "other columns are ignored, even with a repeated name or a Windows degree s
       concat([",", [0x80, 0], ",note"]),
     )
     write_file("x", concat(["distance_m,elevation_m", notes, "\n0,0,4,\n2000,0,4,\n"]))
-    expect run_command("x flow.csv {small}") == CommandResult {}
+    expect run_command("x flow.csv {save_chart}") == CommandResult {}
   })
 }
 
@@ -394,7 +394,7 @@ fn with_others(text: Str, others: [OtherColumn]) -> List<u8> {
 
 test "no other column changes the chart or the report" (others: OtherColumns) with scenarios {
   with_tool(() => {
-    command = "line.csv flow.csv {small} --pig 0"
+    command = "line.csv flow.csv {save_chart} --pig 0"
     (plain, plain_chart) = (run_command(command), saved_chart())
     write_file("line.csv", with_others(line_csv, others))
     write_file("flow.csv", with_others(flow_csv, others))
@@ -406,9 +406,9 @@ test "no other column changes the chart or the report" (others: OtherColumns) wi
 test "a column that's used has to be beyond doubt" with scenarios {
   with_tool(() => {
     write_file("x", "distance_m,elevation_m,{each("", " ")}elevation_m\n0,0,0\n2000,0,9\n")
-    expect run_command("x flow.csv {small}") == refused("x: two columns are named elevation_m")
+    expect run_command("x flow.csv {save_chart}") == refused("x: two columns are named elevation_m")
     write_file("x", concat(["distance_m,elevation_m\n0,0\n2000,1", [0xa0], "000\n"]))
-    expect run_command("x flow.csv {small}").exit_code == 2
+    expect run_command("x flow.csv {save_chart}").exit_code == 2
   })
 }
 
@@ -421,19 +421,13 @@ test "a file in UTF-16 is refused as such" with scenarios {
     }
 
     write_file("x", file)
-    expect run_command("x flow.csv {small}") == refused("x: it isn't UTF-8 text")
+    expect run_command("x flow.csv {save_chart}") == refused("x: it isn't UTF-8 text")
   })
 }
 
 const level = "0,0\n2000,0"
-
-// Writes a profile of these points, and a flow for each time that's the same all along the line.
-fn write_flows(points: Str, flows: [(Int, Int)], length: Int = 2000) {
-  write_file("line.csv", "distance_m,elevation_m\n{points}\n")
-  var rows = "time_s,distance_m,holdup,velocity_m_s\n"
-  for (time, flow) in flows { rows += "{time},0,0.3,{flow}\n{time},{length},0.3,{flow}\n" }
-  write_file("flow.csv", rows)
-}
+const short_climb = "0,0\n1000,0\n1100,10\n2000,10"
+const rising_flow: Flows = [(0, 1), (3000, 2), (6000, 2)]
 
 fn table_with(rows: Str) -> Text {
   "launch_s,result,end_s,end_m,stalled_s,meets_pig,least_drive\n{rows}\n"
@@ -441,8 +435,8 @@ fn table_with(rows: Str) -> Text {
 
 test "a plan says which launches stall, and the drive that each needs" with scenarios {
   with_tool(() => {
-    write_flows("0,0\n1000,0\n1100,10\n2000,10", [(0, 1), (3000, 2), (6000, 2)])
-    ended = run_command("line.csv flow.csv --plan 0,until=25m,every=250,slip=0 {small}")
+    write_inputs(short_climb, rising_flow)
+    ended = run_command("line.csv flow.csv --plan 0,until=25m,every=250,slip=0 {save_chart}")
     expect ended.exit_code == 0 and saved_chart().starts_with("P6\n640 400\n")
     expect ended.stdout == table_with("""
       0,stalls,2000,2000,500,,10
@@ -464,7 +458,7 @@ test "a plan says which launches stall, and the drive that each needs" with scen
 
 test "a launch that's exactly the gap from a fixed pig is clear" with scenarios {
   with_tool(() => {
-    write_flows(level, [(0, 1), (10_000, 1)])
+    write_inputs(level, steady(10_000))
     ended =
       run_command("line.csv flow.csv --pig 0:16:40,slip=0 --plan 800,slip=0,every=100,until=1299")
     expect ended.exit_code == 0
@@ -489,7 +483,7 @@ test "a launch that's exactly the gap from a fixed pig is clear" with scenarios 
 
 test "a launch that would catch a slower pig meets it" with scenarios {
   with_tool(() => {
-    write_flows(level, [(0, 1), (10_000, 1)])
+    write_inputs(level, steady(10_000))
     pigs = "--pig 0,slip=50 --pig 1000,slip=0"
     ended = run_command("line.csv flow.csv {pigs} --plan 1000,until=2010,every=252.5,slip=0,gap=10")
     expect ended.exit_code == 0
@@ -515,7 +509,7 @@ test "a launch that would catch a slower pig meets it" with scenarios {
 
 // Plans on a level line in a steady 1 m/s, where each trial takes 2000 s.
 fn plan_among(launches: [Str], wanted: Str) -> CommandResult {
-  write_flows(level, [(0, 1), (10_000, 1)])
+  write_inputs(level, steady(10_000))
   pigs = launches.map(launch => "--pig {launch},slip=0").join(" ")
   run_command("line.csv flow.csv {pigs} --plan {wanted},every=500,slip=0")
 }
@@ -526,9 +520,9 @@ fn clear_rows(launches: [Int]) -> Text {
 
 test "a fixed pig's launch splits a window, and its bar" with scenarios {
   with_tool(() => {
-    write_flows(level, [(0, 1), (10_000, 1)])
+    write_inputs(level, steady(10_000))
     trials = "--plan 0,until=3000,every=500,slip=0"
-    ended = run_command("line.csv flow.csv --pig 1250,slip=0 {trials} {small}")
+    ended = run_command("line.csv flow.csv --pig 1250,slip=0 {trials} {save_chart}")
     expect ended.exit_code == 0
     expect ended.stdout == table_with(clear_rows([0, 500, 1000, 1500, 2000, 2500, 3000]))
     expect ended.stderr.ends_with("""
@@ -607,11 +601,11 @@ test "a fixed pig just after a trial splits a window, and one at a trial is met"
   })
 }
 
-const shut_in: List<(Int, Int)> = [(0, 1), (1000, 0), (2000, 1), (5000, 1)]
+const shut_in: Flows = [(0, 1), (1000, 0), (2000, 1), (5000, 1)]
 
 test "a launch may lose its flow, or run out of time" with scenarios {
   with_tool(() => {
-    write_flows(level, shut_in)
+    write_inputs(level, shut_in)
     ended = run_command("line.csv flow.csv --plan 0,until=5000,every=1000,slip=0")
     expect ended.exit_code == 0
     expect ended.stdout == table_with("""
@@ -633,7 +627,7 @@ test "a launch may lose its flow, or run out of time" with scenarios {
 
 test "a fixed pig at a cross is in the way of later launches" with scenarios {
   with_tool(() => {
-    write_flows(level, shut_in)
+    write_inputs(level, shut_in)
     ended = run_command("line.csv flow.csv --pig 0,slip=0 --plan 1000,until=3000,every=1000,slip=0")
     expect ended.exit_code == 0
     expect ended.stdout == table_with("""
@@ -652,7 +646,7 @@ test "a fixed pig at a cross is in the way of later launches" with scenarios {
 
 test "a launch with a hundredth too little drive never arrives" with scenarios {
   with_tool(() => {
-    write_flows("0,0\n570,0\n870,100", [(0, 3), (7200, 3)], length: 870)
+    write_inputs("0,0\n570,0\n870,100", steady(7200, flow: 3))
     ended = run_command("line.csv flow.csv --plan 0:00:30,until=1:00:00,every=0:30:00,drive=3.7")
     expect ended.exit_code == 0
     expect ended.stdout
@@ -663,21 +657,21 @@ test "a launch with a hundredth too little drive never arrives" with scenarios {
 
 test "a plan that's refused gets no table and no chart" with scenarios {
   with_tool(() => {
-    write_flows(level, [(0, 1), (10_000, 1)])
-    expect run_command("line.csv flow.csv {small} --plan 0,until=10000,every=1")
+    write_inputs(level, steady(10_000))
+    expect run_command("line.csv flow.csv {save_chart} --plan 0,until=10000,every=1")
       == refused("--plan 0,until=10000,every=1: that's 10,001 trials, and the most is 10,000")
     good = "--plan 0,until=1000,every=500"
-    expect run_command("line.csv flow.csv {small} {good} {each(good, good.replace(" ", "="))}")
+    expect run_command("line.csv flow.csv {save_chart} {good} {each(good, good.replace(" ", "="))}")
       == refused("--plan can only be given once")
     expect run_command("line.csv flow.csv {good} -o flow.csv")
       == refused("flow.csv is an input, and the chart would replace it")
-    expect read_file_bytes("c.ppm") is none
+    expect has_no_chart()
   })
 }
 
 test "a chart that can't be saved gets no table" with scenarios {
   with_tool(() => {
-    ended = run_command("line.csv flow.csv --plan 0,until=0,every=1 {small}/c.ppm")
+    ended = run_command("line.csv flow.csv --plan 0,until=0,every=1 {small_size} -o nowhere/c.ppm")
     expect ended.exit_code == 1 and ended.stderr.starts_with("holdup: can't write the chart: ")
     expect ended.stdout == ""
   })
@@ -685,7 +679,7 @@ test "a chart that can't be saved gets no table" with scenarios {
 
 test "windows come after the pigs' reports, and before any warning" with scenarios {
   with_tool(() => {
-    write_inputs("0,0\n1000,0", "0", "3000", holdup: 30)
+    write_inputs("0,0\n1000,0", steady(36_000), ["0", "3000"], holdup: 30)
     expect run_command("line.csv flow.csv --plan 0,until=1,every=0.5,slip=0,drive=7").stderr
       == "pig 1: launched at 0:00:01, with 0% slip and 7% drive\n  arrives at 0:16:41\n"
         + "plan: clear from 0:00:00 to 0:00:01\n"
@@ -696,9 +690,9 @@ test "windows come after the pigs' reports, and before any warning" with scenari
 
 test "the chart has the chosen pig and the window, and no other trial" with scenarios {
   with_tool(() => {
-    expect run_command("line.csv flow.csv {small} --pig 20m,slip=0").exit_code == 0
+    expect run_command("line.csv flow.csv {save_chart} --pig 20m,slip=0").exit_code == 0
     named = saved_chart()
-    expect run_command("line.csv flow.csv {small} --plan 0,until=30m,every=10m,slip=0").stderr
+    expect run_command("line.csv flow.csv {save_chart} --plan 0,until=30m,every=10m,slip=0").stderr
       .ends_with("plan: clear from 0:20:00 to 0:30:00\n")
     planned = saved_chart()
 
@@ -715,8 +709,9 @@ test "the chart has the chosen pig and the window, and no other trial" with scen
 test "only a second --plan is refused, and the help doesn't invite one" with scenarios {
   with_tool(() => {
     write_file("./--plan", flow_csv)
-    expect run_command("-o a.ppm {small} --plan 0,until=0,every=1 -- line.csv --plan").exit_code
-      == 0
+    expect run_command(
+      "-o a.ppm {save_chart} --plan 0,until=0,every=1 -- line.csv --plan"
+    ).exit_code == 0
     expect run_command("--help").stdout.count("can be repeated") == 1
   })
 }
@@ -724,7 +719,7 @@ test "only a second --plan is refused, and the help doesn't invite one" with sce
 test "a least length evens out the rounding in a fine survey" with scenarios {
   with_tool(() => {
     points = List.filled_by(17, i => "{i * 250}e-3,{(i * 49 + 2) / 4}e-3").join("\n")
-    write_flows(points, [(0, 1), (10_000, 1)], length: 4)
+    write_inputs(points, steady(10_000))
     expect run_command("line.csv flow.csv --slope-over 2 --plan 0,until=0,every=1,slip=0")
       == CommandResult {
         stdout: table_with("0,clear,4,4,0,,4.9"),
@@ -742,9 +737,9 @@ const wobble = "0,0\n100,0\n101,0.1\n102,0\n200,0"
 
 test "a wobble in a level stretch needs no drive" with scenarios {
   with_tool(() => {
-    write_flows(wobble, [(0, 1), (10_000, 1)], length: 200)
+    write_inputs(wobble, steady(10_000))
     trials = "--plan 0,until=60,every=60,slip=0,drive=0"
-    expect run_command("line.csv flow.csv --slope-over 10 {trials} {small}") == CommandResult {
+    expect run_command("line.csv flow.csv --slope-over 10 {trials} {save_chart}") == CommandResult {
       stdout: table_with("0,clear,200,200,0,,0\n60,clear,260,200,0,,0"),
       stderr: """
         pig 1: launched at 0:00:00, with 0% slip and 0% drive
@@ -758,7 +753,7 @@ test "a wobble in a level stretch needs no drive" with scenarios {
 
 test "a wobble still holds a pig that has no flow" with scenarios {
   with_tool(() => {
-    write_flows(wobble, [(0, 1), (201, 0), (399, 1), (1000, 1)], length: 200)
+    write_inputs(wobble, [(0, 1), (201, 0), (399, 1), (1000, 1)])
     trials = "--plan 0,until=100,every=100,slip=0,drive=0"
     expect run_command("line.csv flow.csv --slope-over 10 {trials}") == CommandResult {
       stdout: table_with("0,stalls,400,200,200,,\n100,no_flow,101,0.5,0,,"),
@@ -767,11 +762,9 @@ test "a wobble still holds a pig that has no flow" with scenarios {
   })
 }
 
-const rising_flow: List<(Int, Int)> = [(0, 1), (3000, 2), (6000, 2)]
-
 test "a climb that's just the least length keeps its gradient" with scenarios {
   with_tool(() => {
-    write_flows("0,0\n1000,0\n1100,10\n2000,10", rising_flow)
+    write_inputs(short_climb, rising_flow)
     expect run_command("line.csv flow.csv --slope-over 100 --plan 0,until=500,every=500,slip=0")
       == CommandResult {
         stdout: table_with("0,stalls,2000,2000,500,,10\n500,clear,2000,2000,0,,2.5"),
@@ -787,7 +780,7 @@ test "a climb that's just the least length keeps its gradient" with scenarios {
 
 test "the least length applies to fixed pigs and to trials" with scenarios {
   with_tool(() => {
-    write_flows("0,0\n1000,10\n1010,13\n2000,22.9", rising_flow)
+    write_inputs("0,0\n1000,10\n1010,13\n2000,22.9", rising_flow)
     trials = "--plan 1000,until=1500,every=500,slip=0"
     expect run_command("line.csv flow.csv --slope-over 50 --pig 0,slip=0,drive=5 {trials}")
       == CommandResult {
@@ -803,20 +796,15 @@ test "the least length applies to fixed pigs and to trials" with scenarios {
           """,
       }
 
-    expect run_command("line.csv flow.csv {small} --slope-over 50 --pig 0,slip=0,drive=6.8").stderr
-      == "pig 1: launched at 0:00:00, with 0% slip and 6.8% drive\n  arrives at 0:29:10\n"
+    expect run_command(
+      "line.csv flow.csv {save_chart} --slope-over 50 --pig 0,slip=0,drive=6.8"
+    ).stderr == "pig 1: launched at 0:00:00, with 0% slip and 6.8% drive\n  arrives at 0:29:10\n"
   })
 }
 
 test "a stretch slides inside each end of the line" with scenarios {
   with_tool(() => {
-    write_file("line.csv", "distance_m,elevation_m\n500,0\n510,2\n1490,11.8\n1500,14.8\n")
-    var rows = "time_s,distance_m,holdup,velocity_m_s\n"
-    for (time, flow) in [(0, 1.0), (2000, 0.5), (10_000, 0.5)] {
-      rows += "{time},500,0.3,{flow}\n{time},1500,0.3,{flow}\n"
-    }
-
-    write_file("flow.csv", rows)
+    write_inputs("500,0\n510,2\n1490,11.8\n1500,14.8", [(0, 1), (2000, 0.5), (10_000, 0.5)])
     trials = "--plan 0,until=1000,every=1000,slip=0,drive=3"
     expect run_command("line.csv flow.csv --slope-over 100 {trials}") == CommandResult {
       stdout: table_with("0,unfinished,10000,1490,9010,,3.9\n1000,unfinished,10000,500,9000,,15.6"),
@@ -828,7 +816,7 @@ test "a stretch slides inside each end of the line" with scenarios {
 test "a line shorter than the least length is one stretch, and the last length counts"
     with scenarios {
   with_tool(() => {
-    write_flows("0,0\n10,3\n100,4", [(0, 1), (10_000, 1)], length: 100)
+    write_inputs("0,0\n10,3\n100,4", steady(10_000))
     lengths = "{each("", "--slope-over 1", "--slope-over=far")} --slope-over 5000"
     expect run_command("line.csv flow.csv {lengths} --plan 0,until=0,every=1,slip=0")
       == CommandResult {
@@ -846,22 +834,23 @@ test "a line shorter than the least length is one stretch, and the last length c
 test "a least length that's refused gets no table and no chart" with scenarios {
   with_tool(() => {
     length = each("0.0004", "0", "-5", "100000000.001", "1e300", "inf", "nan", "", "10m")
-    outputs = each("", small, "--plan 0,until=500,every=500", "--plan 0,until=0,every=1 {small}")
+    outputs =
+      each("", save_chart, "--plan 0,until=500,every=500", "--plan 0,until=0,every=1 {save_chart}")
     expect run_command("line.csv flow.csv --slope-over={length} {outputs}")
       == refused("--slope-over {length}: expected a number of metres from 0.001 to 100,000,000")
-    expect read_file_bytes("c.ppm") is none
+    expect has_no_chart()
   })
 }
 
 test "the chart and the check for kilometres still see the line as surveyed" with scenarios {
   with_tool(() => {
-    write_flows(wobble, [(0, 1), (10_000, 1)], length: 200)
-    command = "line.csv flow.csv {small} --pig 0,drive=10"
+    write_inputs(wobble, steady(10_000))
+    command = "line.csv flow.csv {save_chart} --pig 0,drive=10"
     (plain, plain_chart) = (run_command(command), saved_chart())
     expect run_command("{command} --slope-over 50") == plain and plain.exit_code == 0
     expect saved_chart() == plain_chart
 
-    write_flows(wobble.replace("0.1", "2.001"), [(0, 1), (10_000, 1)], length: 200)
+    write_inputs(wobble.replace("0.1", "2.001"), steady(10_000))
     expect run_command("{command} --slope-over 50")
       == refused_as_too_steep("2.001 m between 100 m and 101 m")
   })
@@ -870,16 +859,9 @@ test "the chart and the check for kilometres still see the line as surveyed" wit
 test "a length that's no longer than the shortest segment changes nothing" (route: Route)
     with scenarios {
   with_tool(() => {
-    var distance = 0, centimetres = 0, points = "0,0", shortest: Int = route[0].length
-    for segment in route {
-      distance += segment.length
-      centimetres += segment.length * segment.gradient
-      points += "\n{distance},{centimetres}e-2"
-      shortest = min(shortest, segment.length)
-    }
-
-    write_flows(points, [(0, 1), (20_000, 4), (100_000, 3)], length: distance)
-    command = "line.csv flow.csv {small} --pig 0 --plan 1h,until=9h,every=4h"
+    shortest = route.map(segment => segment.length).min() else panic("a route isn't empty")
+    write_inputs(points_of(route), [(0, 1), (20_000, 4), (100_000, 3)])
+    command = "line.csv flow.csv {save_chart} --pig 0 --plan 1h,until=9h,every=4h"
     (plain, plain_chart) = (run_command(command), saved_chart())
     expect run_command("{command} --slope-over {shortest}") == plain and plain.exit_code == 0
     expect saved_chart() == plain_chart

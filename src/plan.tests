@@ -1,15 +1,14 @@
+import ./fixtures { Flows, profile_csv, simulation_csv }
 import ./launch
 import ./report
 
 const level = "0,0\n2000,0"
 const climb = "0,0\n1000,0\n1100,10\n2000,10"
 
-// The table's rows. Each of `flows` is a time and the flow then, which is the same all along.
-fn rows_of(wanted: Str, pigs: [Str], points: Str, flows: [(Int, Int)]) -> List<Text> {
-  line = profile.parse("distance_m,elevation_m\n{points}")
-  var samples = "time_s,distance_m,holdup,velocity_m_s\n"
-  for (time, flow) in flows { samples += "{time},0,0,{flow}\n{time},2000,0,{flow}\n" }
-  grid = simulation.parse(samples, line)
+// The table's rows.
+fn rows_of(wanted: Str, pigs: [Str], points: Str, flows: Flows) -> List<Text> {
+  line = profile.parse(profile_csv(points))
+  grid = simulation.parse(simulation_csv(flows, ["0", "2000"], holdup: 0), line)
   fixed = pigs.map(pig => track.follow(launch.parse(pig, grid.times), line, grid))
   csv = report.table_of(launch.parse_plan(wanted, grid.times).run(fixed, line, grid).trials)
   csv.lines()[1..].map(row => "{row}")
@@ -25,7 +24,7 @@ test "meeting comes before any other result, and names the lowest pig that's met
 }
 
 test "a trial that ends at a cross is run into there" {
-  flows = [(0, 1), (1000, 0), (2000, 1), (5000, 1)]
+  flows: Flows = [(0, 1), (1000, 0), (2000, 1), (5000, 1)]
   expect rows_of(once, ["2000"], level, flows) == ["0,meets,500,500,0,1,"]
 }
 
@@ -38,7 +37,7 @@ test "a cross comes before a stall on the way to it" {
 
 test "stalls are added up before they're rounded, and a half rounds up" {
   // The pig stalls from 1000 s to 1000.5 s, and from 1001.5 s to 1002.5 s.
-  flows = [(0, 1), (1000, 1), (1001, 2), (1002, 1), (1003, 2), (9000, 2)]
+  flows: Flows = [(0, 1), (1000, 1), (1001, 2), (1002, 1), (1003, 2), (9000, 2)]
   expect rows_of(once, [], climb, flows) == ["0,stalls,1502,2000,2,,10"]
   expect rows_of("0.25,until=0.25,every=1,slip=0", [], climb, flows)
     == ["0.25,stalls,1502,2000,1,,10"]
