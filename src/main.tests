@@ -3,10 +3,10 @@ import server/scenarios { CommandResult, read_file, read_file_bytes, run_command
 import ./fixtures { Flows, profile_csv, simulation_csv }
 
 // A kilometre of level pipe, and then a kilometre that climbs at 10%.
-const line_csv = "distance_m,elevation_m\n0,0\n1000,0\n2000,100\n"
+pub const line_csv = "distance_m,elevation_m\n0,0\n1000,0\n2000,100\n"
 
 // The flow is 1 m/s until 1800 s, and then 2 m/s. Liquid gathers at the foot of the climb.
-const flow_csv = """
+pub const flow_csv = """
   time_s,distance_m,holdup,velocity_m_s
   0,0,0,1
   0,1000,0,1
@@ -20,9 +20,9 @@ const small_size = "--width 640 --height 400"
 
 // These options save a small chart where `saved_chart` looks for it.
 const chart_file = "c.ppm"
-const save_chart = "{small_size} -o {chart_file}"
+pub const save_chart = "{small_size} -o {chart_file}"
 
-fn with_tool(scene: fn()) {
+pub fn with_tool(scene: fn()) {
   scenarios.run(
     main,
     autostart: false,
@@ -32,7 +32,7 @@ fn with_tool(scene: fn()) {
 }
 
 // Replaces both files. The flow is sampled at each end of the line, unless there are `distances`.
-fn write_inputs(points: Str, flows: Flows, distances: [Str] = [], holdup: F64 = 0.3) {
+pub fn write_inputs(points: Str, flows: Flows, distances: [Str] = [], holdup: F64 = 0.3) {
   surveyed = points.split('\n').map(point => point.cut(',').0)
   ends = [surveyed[0], surveyed[surveyed.size - 1]]
   sampled = if distances.is_empty() { ends[..] } else { distances }
@@ -40,14 +40,14 @@ fn write_inputs(points: Str, flows: Flows, distances: [Str] = [], holdup: F64 = 
   write_file("flow.csv", simulation_csv(flows, sampled, holdup))
 }
 
-fn steady(seconds: Int, flow: F64 = 1) -> Flows { [(0, flow), (seconds, flow)] }
+pub fn steady(seconds: Int, flow: F64 = 1) -> Flows { [(0, flow), (seconds, flow)] }
 
-fn refused(message: Str) -> CommandResult {
+pub fn refused(message: Str) -> CommandResult {
   CommandResult { exit_code: 2, stderr: "holdup: {message}\n" }
 }
 
-fn saved_chart() -> List<u8> { read_file_bytes(chart_file) else panic("there's no chart") }
-fn has_no_chart() -> Bool { read_file_bytes(chart_file) is none }
+pub fn saved_chart() -> List<u8> { read_file_bytes(chart_file) else panic("there's no chart") }
+pub fn has_no_chart() -> Bool { read_file_bytes(chart_file) is none }
 
 test "the chart is saved at the size that's asked for" with scenarios {
   with_tool(() => {
@@ -86,175 +86,14 @@ test "the saved chart spans the line and the simulation, wherever they start" wi
   })
 }
 
-test "each pig's run is reported" with scenarios {
-  with_tool(() => {
-    pigs = "--pig 0,slip=20 -p 100s,slip=0,drive=10 --pig 59m"
-    expect run_command("line.csv flow.csv {save_chart} {pigs}") == CommandResult {
-      stderr: """
-        pig 1: launched at 0:00:00, with 20% slip and 5% drive
-          stalls at 1000 m from 0:20:50 to 0:30:00
-          arrives at 0:40:25
-        pig 2: launched at 0:01:40, with 0% slip and 10% drive
-          arrives at 0:32:30
-        pig 3: launched at 0:59:00, with 5% slip and 5% drive
-          is still in the line, at 114 m, when the simulation ends at 1:00:00
-
-        """,
-    }
-  })
-}
-
-test "each stall is reported once, even one that outlasts the simulation" with scenarios {
-  with_tool(() => {
-    speeds: List<F64> = [1, 1, 1, 1, 1, 1, 1, 2, 0, -1, 1]
-    flows = List.filled_by(speeds.size, i => (i * 200, speeds[i]))
-    write_file("x", simulation_csv(flows, ["0", "2000"], holdup: 0))
-    expect run_command("line.csv x {save_chart} --pig 0,slip=0") == CommandResult {
-      stderr: """
-        pig 1: launched at 0:00:00, with 0% slip and 5% drive
-          stalls at 1000 m from 0:16:40 to 0:21:40
-          stalls at 1400 m from 0:25:00 to 0:33:20
-          is still in the line, at 1400 m, when the simulation ends at 0:33:20
-
-        """,
-    }
-  })
-}
-
-test "a pig that stalls with each surge is reported beside one that arrives" with scenarios {
-  with_tool(() => {
-    surges = List.filled_by(73, i => (i * 200, if i % 2 == 0 { 1.5 } else { 0.8 }))
-    write_inputs("0,0\n10000,600", surges)
-    ended = run_command("line.csv flow.csv {save_chart} --pig 1h --pig 0,drive=10")
-    expect ended.exit_code == 0 and ended.stderr.count("stalls at") == 27
-    expect ended.stderr.ends_with("""
-        is still in the line, at 7694.999 m, when the simulation ends at 4:00:00
-      pig 2: launched at 0:00:00, with 5% slip and 10% drive
-        arrives at 2:32:44
-
-      """)
-  })
-}
-
-test "a pig that never leaves the inlet is reported beside one that arrives" with scenarios {
-  with_tool(() => {
-    write_inputs("0,0\n10,2\n1000,2", steady(3000))
-    expect run_command("line.csv flow.csv {save_chart} --pig 0 --pig 980,drive=30")
-      == CommandResult {
-        stderr: """
-          pig 1: launched at 0:00:00, with 5% slip and 5% drive
-            stalls at 0 m from 0:00:00 to 0:50:00
-            is still in the line, at 0 m, when the simulation ends at 0:50:00
-          pig 2: launched at 0:16:20, with 5% slip and 30% drive
-            arrives at 0:33:53
-
-          """,
-      }
-  })
-}
-
-test "a pig's place is reported as the profile measures it, and not from the inlet" with scenarios {
-  with_tool(() => {
-    write_file("x", profile_csv("500,0\n2000,0"))
-    expect run_command("x flow.csv {save_chart} --pig 59m,slip=0").stderr
-      .ends_with("  is still in the line, at 620 m, when the simulation ends at 1:00:00\n")
-  })
-}
-
-test "a pig that loses its flow on the level is reported" with scenarios {
-  with_tool(() => {
-    write_file("x", flow_csv.replace("0,1000,0,1", "0,1000,0,-0.1"))
-    expect run_command("line.csv x {save_chart} --pig 0,slip=0").stderr
-      .ends_with("  has no forward flow at 500 m at 0:08:20, and isn't followed further\n")
-  })
-}
-
-test "a launch outside the simulation is refused, and nothing is saved" with scenarios {
-  with_tool(() => {
-    expect run_command("line.csv flow.csv {save_chart} --pig 2h")
-      == refused("--pig 2h: the simulation only runs from 0 s to 3600 s")
-    expect has_no_chart()
-  })
-}
-
-test "holdup that's out of range gets a warning" with scenarios {
-  with_tool(() => {
-    write_file("x", flow_csv.replace("3600,1000,1,", "3600,1000,{each("85", "-0.01")},"))
-    expect run_command("line.csv x {save_chart}")
-      == CommandResult { stderr: "holdup: warning: holdup is outside 0 to 1 in 1 of 6 rows\n" }
-  })
-}
-
-fn refused_as_too_steep(change: Str) -> CommandResult {
+pub fn refused_as_too_steep(change: Str) -> CommandResult {
   refused(
     "line.csv: the elevation changes by {change}, but distances must be in metres along the pipe"
   )
 }
 
-test "a profile in kilometres that rises by more than its length is refused" with scenarios {
-  with_tool(() => {
-    write_inputs("0,-300\n40,-300\n40.3,-5", steady(36_000, flow: 2), ["0", "40300"])
-    expect run_command("line.csv flow.csv {each(save_chart, "")} --pig 0")
-      == refused_as_too_steep("295 m between 40 m and 40.3 m")
-    expect has_no_chart()
-  })
-}
-
-test "the first segment that's too short is named, even if it falls" with scenarios {
-  with_tool(() => {
-    write_inputs("0,100\n100,100\n110,88.999\n120,500", steady(36_000))
-    expect run_command("line.csv flow.csv {save_chart}")
-      == refused_as_too_steep("11.001 m between 100 m and 110 m")
-    expect has_no_chart()
-  })
-}
-
-test "a riser may rise 1 m more than its length, to the nearest millimetre" with scenarios {
-  with_tool(() => {
-    write_inputs("0,0\n100,0\n110,11", steady(36_000))
-    expect run_command("line.csv flow.csv {save_chart} --pig 0,slip=0,drive=110") == CommandResult {
-      stderr: "pig 1: launched at 0:00:00, with 0% slip and 110% drive\n  arrives at 0:01:50\n",
-    }
-
-    write_inputs("0,0\n100,0\n110,11.0004", steady(36_000))
-    expect run_command("line.csv flow.csv {save_chart} --pig 0,slip=0") == CommandResult {
-      stderr: """
-        pig 1: launched at 0:00:00, with 0% slip and 5% drive
-          stalls at 100 m from 0:01:40 to 10:00:00
-          is still in the line, at 100 m, when the simulation ends at 10:00:00
-
-        """,
-    }
-  })
-}
-
-fn length_warning(covered: Str, line: Str) -> Text {
+pub fn length_warning(covered: Str, line: Str) -> Text {
   "holdup: warning: the simulation covers {covered}, but the line only runs from {line}\n"
-}
-
-test "a level profile in kilometres is charted, with a warning after the reports" with scenarios {
-  with_tool(() => {
-    write_inputs("0,0\n40.35,0.5", steady(36_000, flow: 2), ["0", "40350"])
-    expect run_command("line.csv flow.csv {save_chart} --pig 0") == CommandResult {
-      stderr: "pig 1: launched at 0:00:00, with 5% slip and 5% drive\n  arrives at 0:00:21\n"
-        + length_warning("0 m to 40350 m", "0 m to 40.35 m"),
-    }
-
-    expect saved_chart().starts_with("P6\n640 400\n")
-  })
-}
-
-test "a simulation may span twice the line's length without a warning, and no more" with scenarios {
-  with_tool(() => {
-    write_inputs("1000,0\n2000,0", steady(36_000), ["500", "2500"])
-    expect run_command("line.csv flow.csv {save_chart} --pig 0,slip=0") == CommandResult {
-      stderr: "pig 1: launched at 0:00:00, with 0% slip and 5% drive\n  arrives at 0:16:40\n",
-    }
-
-    write_inputs("1000,0\n2000,0", steady(36_000), ["500", "2500.001"])
-    expect run_command("line.csv flow.csv {save_chart}")
-      == CommandResult { stderr: length_warning("500 m to 2500.001 m", "1000 m to 2000 m") }
-  })
 }
 
 test "the warning about the line's length comes before the one about holdup" with scenarios {
@@ -267,44 +106,16 @@ test "the warning about the line's length comes before the one about holdup" wit
   })
 }
 
-// These are in millimetres.
-type Length = Int where 1 <= it <= 10_000_000_000
-type Overhang = Int where 0 <= it <= 10_000_000_000
-
-fn in_metres(mm: Int) -> Text { "{mm}e-3" }
-
-test "a warning comes just if more of the simulation is off the line than on it" (
-  length: Length,
-  before: Overhang,
-  after: Overhang,
-  first: Overhang,
-  has_pig: Bool,
-) with scenarios {
-  with_tool(() => {
-    // Drawn overhangs seldom add up to the line's length, so try that too, and a millimetre more.
-    tie = max(length - before, 0)
-    beyond = each(after, tie, tie + 1)
-    (inlet, outlet) = (first + before, first + before + length)
-    points = "{in_metres(inlet)},0\n{in_metres(outlet)},0"
-    write_inputs(points, steady(36_000), [in_metres(first), in_metres(outlet + beyond)])
-    ended = run_command("line.csv flow.csv {save_chart} {if has_pig { "--pig 0" } else { "" }}")
-    expect ended.exit_code == 0 and saved_chart().starts_with("P6\n640 400\n")
-    expect ended.stderr.starts_with("pig 1: ") == has_pig
-    expect ended.stderr.count("holdup: warning: the simulation covers ")
-      == if before + beyond > length { 1 } else { 0 }
-  })
-}
-
 // A segment of a real line, in metres. Its gradient is in percent.
 type Segment { length: Metres, gradient: Gradient }
-type Metres = Int where 1 <= it <= 50_000
+pub type Metres = Int where 1 <= it <= 50_000
 type Gradient = Int where -100 <= it <= 100
-type Route = List<Segment> where 1 <= it.size <= 4
+pub type Route = List<Segment> where 1 <= it.size <= 4
 
-fn length_of(route: Route) -> Int { route.sum(segment => segment.length) }
+pub fn length_of(route: Route) -> Int { route.sum(segment => segment.length) }
 
 // A profile's points. Each distance is followed by `exponent`, so "e-3" gives kilometres.
-fn points_of(route: Route, inlet: Int = 0, exponent: Str = "") -> Text {
+pub fn points_of(route: Route, inlet: Int = 0, exponent: Str = "") -> Text {
   var distance = inlet, centimetres = 0, points = "{inlet}{exponent},0"
   for segment in route {
     distance += segment.length
@@ -313,20 +124,6 @@ fn points_of(route: Route, inlet: Int = 0, exponent: Str = "") -> Text {
   }
 
   points
-}
-
-test "no profile in kilometres gets an answer without a word" (inlet: Metres, route: Route)
-    with scenarios {
-  with_tool(() => {
-    in_kilometres = points_of(route, inlet, "e-3")
-    write_inputs(in_kilometres, steady(36_000), ["{inlet}", "{inlet + length_of(route)}"])
-    ended = run_command("line.csv flow.csv {save_chart} --pig 0")
-    if has_no_chart() {
-      expect ended.exit_code == 2 and not ended.stderr.contains("pig 1")
-    } else {
-      expect ended.exit_code == 0 and ended.stderr.contains("but the line only runs from")
-    }
-  })
 }
 
 test "the chart doesn't go over an input, or to a terminal" with scenarios {
@@ -344,84 +141,6 @@ test "a chart that can't be saved is a failure" with scenarios {
   with_tool(() => {
     ended = run_command("line.csv flow.csv {small_size} -o nowhere/c.ppm")
     expect ended.exit_code == 1 and ended.stderr.starts_with("holdup: can't write the chart: ")
-  })
-}
-
-test "a file that can't be used is named" with scenarios {
-  with_tool(() => {
-    expect run_command("x flow.csv") == refused("x: no such file or folder")
-    write_file("x", "distance_m,elevation_m\n")
-    expect run_command("x flow.csv") == refused("x: a line needs at least two points")
-    write_file("x", "time_s,distance_m,holdup,velocity_m_s\n")
-    expect run_command("line.csv x")
-      == refused("x: a grid needs at least two times and two distances")
-  })
-}
-
-test "other columns are ignored, even with a repeated name or a Windows degree sign"
-    with scenarios {
-  with_tool(() => {
-    notes = each(
-      copy ",note,note".bytes,
-      concat([",T (", [0xb0], "C),note"]),
-      concat([",", [0x80, 0], ",note"]),
-    )
-    write_file("x", concat(["distance_m,elevation_m", notes, "\n0,0,4,\n2000,0,4,\n"]))
-    expect run_command("x flow.csv {save_chart}") == CommandResult {}
-  })
-}
-
-// A column that the program has no use for. It goes before or after the others.
-type OtherColumn { name: Scrap, cell: Scrap, is_first: Bool }
-type Scrap = List<u8> where it.size <= 4
-type OtherColumns = List<OtherColumn> where it.size <= 4
-
-fn with_others(text: Str, others: [OtherColumn]) -> List<u8> {
-  var file = List<u8>()
-  for i, line in text.lines() {
-    var row = copy line.bytes
-    for other in others {
-      quoted =
-        concat(["\"", (if i == 0 { other.name } else { other.cell }).replace("\"", "\"\""), "\""])
-      row = if other.is_first { concat([quoted, ",", row]) } else { concat([row, ",", quoted]) }
-    }
-
-    file.extend(concat([row, "\n"]))
-  }
-
-  file
-}
-
-test "no other column changes the chart or the report" (others: OtherColumns) with scenarios {
-  with_tool(() => {
-    command = "line.csv flow.csv {save_chart} --pig 0"
-    (plain, plain_chart) = (run_command(command), saved_chart())
-    write_file("line.csv", with_others(line_csv, others))
-    write_file("flow.csv", with_others(flow_csv, others))
-    expect run_command(command) == plain and plain.exit_code == 0
-    expect saved_chart() == plain_chart
-  })
-}
-
-test "a column that's used has to be beyond doubt" with scenarios {
-  with_tool(() => {
-    write_file("x", "distance_m,elevation_m,{each("", " ")}elevation_m\n0,0,0\n2000,0,9\n")
-    expect run_command("x flow.csv {save_chart}") == refused("x: two columns are named elevation_m")
-    write_file("x", concat(["distance_m,elevation_m\n0,0\n2000,1", [0xa0], "000\n"]))
-    expect run_command("x flow.csv {save_chart}").exit_code == 2
-  })
-}
-
-test "a file in UTF-16 is refused as such" with scenarios {
-  with_tool(() => {
-    is_big_endian = each(false, true)
-    var file = List<u8>()
-    for unit in [u16(0xfeff)] + line_csv.bytes.map(byte => u16(byte)) {
-      if is_big_endian { file.put_be16(unit) } else { file.put_le16(unit) }
-    }
-
-    write_file("x", file)
-    expect run_command("x flow.csv {save_chart}") == refused("x: it isn't UTF-8 text")
   })
 }
 
