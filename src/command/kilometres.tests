@@ -99,7 +99,7 @@ test "a warning comes just if more of the simulation is off the line than on it"
   })
 }
 
-// Between them, the checks catch any profile in kilometres.
+// Between them, the checks catch any profile in kilometres, if its simulation is in metres.
 
 test "no profile in kilometres gets an answer without a word" (inlet: Metres, route: Route)
     with scenarios {
