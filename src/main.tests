@@ -153,13 +153,34 @@ test "a chart that can't be saved is a failure" with scenarios {
 
 test "a chart that can't be saved gets no table" with scenarios {
   with_tool(() => {
-    ended = run_command("line.csv flow.csv --plan 0,until=0,every=1 {small_size} -o nowhere/c.ppm")
+    wanted = each("0,until=0,every=1", "0,until=500,every=500")
+    ended = run_command("line.csv flow.csv --plan {wanted} {small_size} -o nowhere/c.ppm")
     expect ended.exit_code == 1 and ended.stderr.starts_with("holdup: can't write the chart: ")
     expect ended.stdout == ""
   })
 }
 
-// The order of the messages.
+// The order of refusals and messages.
+
+test "a pig is refused before a second plan, a plan, and the chart's destination" with scenarios {
+  with_tool(() => {
+    write_inputs(level, steady(10_000))
+    inputs = [read_file("line.csv"), read_file("flow.csv")]
+    (good, bad) = ("--plan 0,until=500,every=500", "--plan 0,until=0")
+    (options, why) = each(
+      (
+        "--pig 0,gap=5 {bad} {each("", good)}",
+        "--pig 0,gap=5: only slip=PERCENT and drive=PERCENT can follow the time, once each",
+      ),
+      ("{good} {each(bad, "--plan=0,until=0,every=1")}", "--plan can only be given once"),
+      (bad, "{bad}: every=TIME is missing"),
+      (good, "./flow.csv is an input, and the chart would replace it"),
+    )
+
+    expect run_command("line.csv flow.csv -o ./flow.csv {options}") == refused(why)
+    expect [read_file("line.csv"), read_file("flow.csv")] == inputs
+  })
+}
 
 test "the warning about the line's length comes before the one about holdup" with scenarios {
   with_tool(() => {

@@ -1,6 +1,9 @@
 // Which files are read, and which are refused.
-import server/scenarios { CommandResult, run_command, write_file }
-import ../main { flow_csv, line_csv, refused, save_chart, saved_chart, with_tool }
+import server/scenarios { CommandResult, read_file, run_command, write_file }
+import ../main {
+  flow_csv, has_no_chart, level, line_csv, refused, save_chart, saved_chart, steady, table_with,
+  with_tool, write_inputs,
+}
 
 // A column that the program has no use for. It goes before or after the others.
 type OtherColumn { name: Scrap, cell: Scrap, is_first: Bool }
@@ -31,6 +34,43 @@ test "a file that can't be used is named" with scenarios {
     write_file("x", "time_s,distance_m,holdup,velocity_m_s\n")
     expect run_command("line.csv x")
       == refused("x: a grid needs at least two times and two distances")
+  })
+}
+
+test "a grid with a missing row is refused" with scenarios {
+  with_tool(() => {
+    write_inputs(level, steady(10_000))
+    rows = "time_s,distance_m,holdup,velocity_m_s\n0,0,0.3,1\n0,2000,0.3,1\n10000,0,0.3,1\n"
+    write_file("flow.csv", rows)
+    expect run_command("line.csv flow.csv {save_chart} --pig 0")
+      == refused("flow.csv: there's no row for 2000 m at 10000 s")
+    expect has_no_chart() and read_file("flow.csv") == rows
+  })
+}
+
+test "columns and rows may come in any order, with either line ending" with scenarios {
+  with_tool(() => {
+    write_file("line.csv", "note,elevation_m,distance_m,note\r\ninlet,0,0,\r\noutlet,0,2000,\r\n")
+    write_file(
+      "flow.csv",
+      """
+        velocity_m_s,holdup,pressure_bar,distance_m,time_s
+        2,0.3,40,1500,14400
+        1,0.3,45,500,7200
+        1,0.3,45,500,14400
+        2,0.3,40,1500,7200
+        """,
+    )
+    expect run_command("line.csv flow.csv --plan 2h,until=2h30m,every=30m,slip=20%")
+      == CommandResult {
+        stdout: table_with("7200,clear,9075,2000,0,,0\n9000,clear,10875,2000,0,,0"),
+        stderr: """
+          pig 1: launched at 2:00:00, with 20% slip and 5% drive
+            arrives at 2:31:15
+          plan: clear from 2:00:00 to 2:30:00
+
+          """,
+      }
   })
 }
 

@@ -1,5 +1,5 @@
 // What --plan says of each trial, and which plans are refused.
-import server/scenarios { run_command, write_file }
+import server/scenarios { CommandResult, run_command, write_file }
 import ../fixtures { Flows }
 import ../main {
   flow_csv, has_no_chart, level, refused, rising_flow, save_chart, saved_chart, short_climb, steady,
@@ -63,6 +63,25 @@ test "a launch may lose its flow, or run out of time" with scenarios {
       plan: clear from 0:33:20 to 0:50:00
 
       """
+  })
+}
+
+test "a launch waits on a climb while the flow is reversed" with scenarios {
+  with_tool(() => {
+    write_inputs("0,0\n1000,20", [(0, 1), (400, -1), (800, 1), (5000, 1)])
+    expect run_command("line.csv flow.csv --plan 0,until=600,every=300,slip=0") == CommandResult {
+      stdout: table_with("""
+        0,stalls,1400,1000,400,,
+        300,stalls,1600,1000,300,,
+        600,clear,1600,1000,0,,2
+        """),
+      stderr: """
+        pig 1: launched at 0:10:00, with 0% slip and 5% drive
+          arrives at 0:26:40
+        plan: clear from 0:10:00 to 0:10:00
+
+        """,
+    }
   })
 }
 
@@ -151,6 +170,15 @@ test "a plan that's refused gets no table and no chart" with scenarios {
     expect run_command("line.csv flow.csv {good} -o flow.csv")
       == refused("flow.csv is an input, and the chart would replace it")
     expect has_no_chart()
+  })
+}
+
+test "a repeated setting is refused" with scenarios {
+  with_tool(() => {
+    write_inputs(level, steady(10_000))
+    wanted = "--plan 0,until=500,every=500,slip=1,slip=2"
+    why = "only until=, every=, slip=, drive= and gap= can follow the time, once each"
+    expect run_command("line.csv flow.csv {wanted}") == refused("{wanted}: {why}")
   })
 }
 
