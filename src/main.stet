@@ -1,11 +1,9 @@
 import cli
 import io
 import system
-import ./axis { Axis }
 import ./chart
-import ./launch
 import ./layout
-import ./plan { Plan }
+import ./option_values
 import ./profile
 import ./records
 import ./report
@@ -44,7 +42,7 @@ fn load<T: Owned>(file: cli.File, parse: fn(Str) -> T fails BadInput) -> T {
 
 // std/cli keeps the last of a repeated option. Its `reject_repeats` would refuse a second -o too,
 // and --help would say of a list that it can be repeated.
-fn read_plan(text: Str?, times: Axis) -> Plan? {
+fn refuse_second_plan() {
   var uses = 0
   for argument in Env.args() {
     if argument == "--" { break }
@@ -52,7 +50,6 @@ fn read_plan(text: Str?, times: Axis) -> Plan? {
   }
 
   if uses > 1 { fail BadInput { message: "--plan can only be given once" } }
-  launch.parse_plan(try text, times)
 }
 
 // The chart goes to `out`, or else to standard output. Either may lead to an input or a terminal.
@@ -109,11 +106,13 @@ fn run(options: Options) {
     every Stderr.write(_) returned outcome { outcome == :done }
   }
 
-  slope_over = launch.parse_slope_over(options.slope_over)
+  slope_over = option_values.parse_slope_over(options.slope_over)
   line = load(options.profile, text => profile.parse(text, slope_over))
   grid = load(options.simulation, text => simulation.parse(text, line))
-  var tracks = options.pigs.map(pig => track.follow(launch.parse(pig, grid.times), line, grid))
-  wanted = read_plan(options.plan, grid.times)
+  var tracks =
+    options.pigs.map(pig => track.follow(option_values.parse_pig(pig, grid.times), line, grid))
+  refuse_second_plan()
+  wanted = options.plan.map(text => option_values.parse_plan(text, grid.times))
   out = options.out?.path()
   has_chart = wanted is none or out is not none
   if has_chart { check_destination(out, options) }

@@ -1,5 +1,5 @@
 import ./fixtures { Flows, profile_csv, simulation_csv }
-import ./launch
+import ./option_values
 import ./report
 
 const level = "0,0\n2000,0"
@@ -9,8 +9,8 @@ const climb = "0,0\n1000,0\n1100,10\n2000,10"
 fn rows_of(wanted: Str, pigs: [Str], points: Str, flows: Flows) -> List<Text> {
   line = profile.parse(profile_csv(points))
   grid = simulation.parse(simulation_csv(flows, ["0", "2000"], holdup: 0), line)
-  fixed = pigs.map(pig => track.follow(launch.parse(pig, grid.times), line, grid))
-  csv = report.table_of(launch.parse_plan(wanted, grid.times).run(fixed, line, grid).trials)
+  fixed = pigs.map(pig => track.follow(option_values.parse_pig(pig, grid.times), line, grid))
+  csv = report.table_of(option_values.parse_plan(wanted, grid.times).run(fixed, line, grid).trials)
   csv.lines()[1..].map(row => "{row}")
 }
 

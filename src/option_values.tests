@@ -1,30 +1,30 @@
-fn read(text: Str) -> Pig {
-  parse(text, Axis.of([60_000_000, 7_200_000_000]) else panic("they increase"))
+fn pig_of(text: Str) -> Pig {
+  parse_pig(text, Axis.of([60_000_000, 7_200_000_000]) else panic("they increase"))
 }
 
 fn why(text: Str) -> Text {
-  _ = read(text) catch e { return e.message.trim_prefix("--pig {text}: ") }
+  _ = pig_of(text) catch e { return e.message.trim_prefix("--pig {text}: ") }
   "accepted"
 }
 
-expect read("60") == Pig { launch: 60_000_000, slip: 500, drive: 500 }
-expect read("60,drive=10000").drive == 1_000_000
-expect read("2h,drive=0") == Pig { launch: 7_200_000_000, slip: 500, drive: 0 }
+expect pig_of("60") == Pig { launch: 60_000_000, slip: 500, drive: 500 }
+expect pig_of("60,drive=10000").drive == 1_000_000
+expect pig_of("2h,drive=0") == Pig { launch: 7_200_000_000, slip: 500, drive: 0 }
 
-expect read("1h30m, drive=2.5%, slip=99.99")
+expect pig_of("1h30m, drive=2.5%, slip=99.99")
   == Pig { launch: 5_400_000_000, slip: 9999, drive: 250 }
 
 test "a time may be written as reports print it" {
-  expect read("1:30:00,slip=0") == Pig { launch: 5_400_000_000, slip: 0 }
-  expect read(each("0:01:59", "00:01:59")).launch == 119_000_000
-  expect parse_time("277777:46:40") == 1_000_000_000_000_000
+  expect pig_of("1:30:00,slip=0") == Pig { launch: 5_400_000_000, slip: 0 }
+  expect pig_of(each("0:01:59", "00:01:59")).launch == 119_000_000
+  expect to_time("277777:46:40") == 1_000_000_000_000_000
 }
 
 test "a time that reports wouldn't print isn't guessed at" {
   misshapen = ["1:30", "1:00:00:00", "1:5:00", "1:00:005", ":30:00", "1:00:00.5", "1: 5:00"]
   out_of_range = ["0:60:00", "1:00:60", "-0:30:00", "277777:46:41", "9223372036854775807:00:00"]
-  for text in misshapen { expect parse_time(text) is none }
-  for text in out_of_range { expect parse_time(text) is none }
+  for text in misshapen { expect to_time(text) is none }
+  for text in out_of_range { expect to_time(text) is none }
 }
 
 test "a pig that can't be launched is refused" {
@@ -49,12 +49,12 @@ fn why_not(text: Str) -> Text {
 
 test "a plan has a pig's defaults, and a gap of 100 m" {
   expect plan_of("60,until=2h,every=0:01:30")
-    == Plan { first: read("60"), until: 7_200_000_000, step: 90_000_000, gap: 100_000 }
+    == Plan { first: pig_of("60"), until: 7_200_000_000, step: 90_000_000, gap: 100_000 }
 }
 
 test "a plan's settings come in any order" {
   expect plan_of("1:00:00, gap=2.5,drive=7%,every=0.25,slip=1,until=1:00:01")
-    == Plan { first: read("1h,slip=1,drive=7"), until: 3_601_000_000, step: 250_000, gap: 2500 }
+    == Plan { first: pig_of("1h,slip=1,drive=7"), until: 3_601_000_000, step: 250_000, gap: 2500 }
 }
 
 test "a plan goes up to its limits, once it's rounded" {
