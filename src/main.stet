@@ -2,6 +2,7 @@ import cli
 import io
 import system
 import ./chart
+import ./destination
 import ./layout
 import ./option_values
 import ./profile
@@ -52,51 +53,17 @@ fn refuse_second_plan() {
   if uses > 1 { fail BadInput { message: "--plan can only be given once" } }
 }
 
-// The chart goes to `out`, or else to standard output. Either may lead to an input or a terminal.
-fn check_destination(out: Path?, options: Options) {
-  target: Path = out else "/dev/stdout"
-
-  // A terminal that's named can't be told from other devices, so all but /dev/null count as one.
-  is_terminal = if out is none {
-    Terminal.is_terminal(:output)
-  } else {
-    io.stat(target)?.kind == :char_device and not io.is_same_file(target, "/dev/null")
-  }
-
-  if is_terminal {
-    fail BadInput { message: "a PPM can't be shown on a terminal, so name a file with -o" }
-  }
-
-  for input in [options.profile, options.simulation] {
-    if io.is_same_file(target, input.path()) {
-      name = (options.out else input).text()
-      fail BadInput { message: "{name} is an input, and the chart would replace it" }
-    }
-  }
-}
-
-// The table goes to standard output. A terminal loses nothing, even if an input was typed there.
-fn check_table_destination(out: Path?, options: Options) {
-  if Terminal.is_terminal(:output) { return }
-  for input in [options.profile, options.simulation] {
-    if io.is_same_file("/dev/stdout", input.path()) {
-      fail BadInput { message: "{input.text()} is an input, and the table would be written to it" }
-    }
-  }
-
-  if out is some(chart_file) and io.is_same_file("/dev/stdout", chart_file) {
-    fail BadInput { message: "the table and the chart would go to the same file" }
-  }
-}
-
 // Prints to standard error. `io.print_error` would ignore a failure.
 fn tell(message: Str) {
   if Stderr.write("{message}\n") is :failed(cause) { fail LostMessage { cause } }
 }
 
 fn run(options: Options) {
-  claim before io.save_or_print(target, _) { check_destination(target, _) returned _ }
-  claim before io.write_stdout(_) { check_table_destination returned _ }
+  claim before io.save_or_print(target, _) {
+    any destination.check_for_chart(checked, _) returned _ { identical(checked?.path(), target) }
+  }
+
+  claim before io.write_stdout(_) { destination.check_for_table returned _ }
   claim never uses Stdout except [io.save_or_print, io.write_stdout]
   claim never uses files except [io.read, io.stat, io.is_same_file, io.save_or_print]
 
@@ -113,17 +80,17 @@ fn run(options: Options) {
     options.pigs.map(pig => track.follow(option_values.parse_pig(pig, grid.times), line, grid))
   refuse_second_plan()
   wanted = options.plan.map(text => option_values.parse_plan(text, grid.times))
-  out = options.out?.path()
+  (out, inputs) = (options.out, [options.profile, options.simulation])
   has_chart = wanted is none or out is not none
-  if has_chart { check_destination(out, options) }
-  if wanted is not none { check_table_destination(out, options) }
+  if has_chart { destination.check_for_chart(out, inputs) }
+  if wanted is not none { destination.check_for_table(out, inputs) }
 
   findings = wanted?.run(tracks, line, grid)
   if findings?.chosen is some(pig) { tracks.push(track.follow(pig, line, grid)) }
   if has_chart {
     windows = findings?.windows else []
     ppm = chart.draw(line, grid, tracks, options.width, options.height, windows).to_ppm()
-    io.save_or_print(out, add => add(ppm))
+    io.save_or_print(out?.path(), add => add(ppm))
   }
 
   if findings is some(found) {
