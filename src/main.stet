@@ -3,13 +3,14 @@ import io
 import system
 import ./chart
 import ./destination
+import ./job { Answer, Job }
 import ./layout
 import ./option_values
+import ./plan { Findings }
 import ./profile
 import ./records
 import ./report
 import ./simulation
-import ./track
 import ./units { BadInput }
 
 // Charts liquid holdup along a pipeline as a PPM picture, with distance across and time down.
@@ -36,6 +37,44 @@ Options is cli.Cli {
 type LostTable { cause: io.Error }
 type LostMessage { cause: system.FsError }
 
+fn run(options: Options) {
+  claim before io.save_or_print(target, _) {
+    any destination.check_for_chart(checked, _) returned _ { identical(checked?.path(), target) }
+  }
+
+  claim before io.write_stdout(_) { destination.check_for_table returned _ }
+  claim never uses Stdout except [io.save_or_print, io.write_stdout]
+  claim never uses files except [io.read, io.stat, io.is_same_file, io.save_or_print]
+
+  // A run only succeeds if all that it wrote got through. The log wouldn't say if it hadn't.
+  claim never uses Log except [Stderr.write]
+  claim if succeeds {
+    every Stderr.write(_) returned outcome { outcome == :done }
+  }
+
+  job = read_job(options)
+  (out, inputs) = (options.out, [options.profile, options.simulation])
+  has_chart = job.plan is none or out is not none
+  if has_chart { destination.check_for_chart(out, inputs) }
+  if job.plan is not none { destination.check_for_table(out, inputs) }
+
+  answer = job.answer()
+  if has_chart { write_chart(job, answer, options) }
+  if answer.findings is some(found) { write_table(found) }
+  write_messages(job, answer)
+}
+
+// If several things are wrong, the first of them here is the one that's refused.
+fn read_job(options: Options) -> Job {
+  slope_over = option_values.parse_slope_over(options.slope_over)
+  line = load(options.profile, text => profile.parse(text, slope_over))
+  grid = load(options.simulation, text => simulation.parse(text, line))
+  fixed_pigs = options.pigs.map(text => option_values.parse_pig(text, grid.times))
+  refuse_second_plan()
+  plan = options.plan.map(text => option_values.parse_plan(text, grid.times))
+  Job { line, grid, fixed_pigs, plan }
+}
+
 fn load<T: Owned>(file: cli.File, parse: fn(Str) -> T fails BadInput) -> T {
   bytes = io.read(file.path()) catch e { fail BadInput { message: e.unquoted() } }
   parse(records.text_of(bytes)) catch e { fail BadInput { message: "{file.text()}: {e.message}" } }
@@ -53,59 +92,28 @@ fn refuse_second_plan() {
   if uses > 1 { fail BadInput { message: "--plan can only be given once" } }
 }
 
+fn write_chart(job: Job, answer: Answer, options: Options) {
+  windows = answer.findings?.windows else []
+  ppm = chart.draw(job.line, job.grid, answer.tracks, options.width, options.height, windows)
+    .to_ppm()
+  io.save_or_print(options.out?.path(), add => add(ppm))
+}
+
+fn write_table(findings: Findings) {
+  io.write_stdout(report.table_of(findings.trials)) catch cause { fail LostTable { cause } }
+}
+
+fn write_messages(job: Job, answer: Answer) {
+  for i, followed in answer.tracks { tell(report.describe(i + 1, followed)) }
+  if answer.findings is some(found) { tell(report.describe_windows(found.windows)) }
+  for warning in [job.grid.length_warning(job.line), job.grid.holdup_warning()] {
+    if warning is some(text) { tell("holdup: warning: {text}") }
+  }
+}
+
 // Prints to standard error. `io.print_error` would ignore a failure.
 fn tell(message: Str) {
   if Stderr.write("{message}\n") is :failed(cause) { fail LostMessage { cause } }
-}
-
-fn run(options: Options) {
-  claim before io.save_or_print(target, _) {
-    any destination.check_for_chart(checked, _) returned _ { identical(checked?.path(), target) }
-  }
-
-  claim before io.write_stdout(_) { destination.check_for_table returned _ }
-  claim never uses Stdout except [io.save_or_print, io.write_stdout]
-  claim never uses files except [io.read, io.stat, io.is_same_file, io.save_or_print]
-
-  // A run only succeeds if all that it wrote got through. The log wouldn't say if it hadn't.
-  claim never uses Log except [Stderr.write]
-  claim if succeeds {
-    every Stderr.write(_) returned outcome { outcome == :done }
-  }
-
-  slope_over = option_values.parse_slope_over(options.slope_over)
-  line = load(options.profile, text => profile.parse(text, slope_over))
-  grid = load(options.simulation, text => simulation.parse(text, line))
-  var tracks =
-    options.pigs.map(pig => track.follow(option_values.parse_pig(pig, grid.times), line, grid))
-  refuse_second_plan()
-  wanted = options.plan.map(text => option_values.parse_plan(text, grid.times))
-  (out, inputs) = (options.out, [options.profile, options.simulation])
-  has_chart = wanted is none or out is not none
-  if has_chart { destination.check_for_chart(out, inputs) }
-  if wanted is not none { destination.check_for_table(out, inputs) }
-
-  findings = wanted?.run(tracks, line, grid)
-  if findings?.chosen is some(pig) { tracks.push(track.follow(pig, line, grid)) }
-  if has_chart {
-    windows = findings?.windows else []
-    ppm = chart.draw(line, grid, tracks, options.width, options.height, windows).to_ppm()
-    io.save_or_print(out?.path(), add => add(ppm))
-  }
-
-  if findings is some(found) {
-    io.write_stdout(report.table_of(found.trials)) catch cause { fail LostTable { cause } }
-  }
-
-  for i, followed in tracks { tell(report.describe(i + 1, followed)) }
-  if findings is some(found) { tell(report.describe_windows(found.windows)) }
-  if grid.length_warning(line) is some(warning) { tell("holdup: warning: {warning}") }
-
-  // A few are a solver's overshoot, but a lot may mean that the file is in percent.
-  strays = grid.samples.count(sample => sample.holdup < 0 or sample.holdup > 1)
-  if strays > 0 {
-    tell("holdup: warning: holdup is outside 0 to 1 in {strays} of {grid.samples.size} rows")
-  }
 }
 
 fn main() -> u8 {

@@ -75,6 +75,13 @@ pub fn Grid.length_warning(self, line: Profile) -> Text? {
   "the simulation covers {sampled}, but the line only runs from {whole}"
 }
 
+// A few strays are a solver's overshoot, but a lot may mean that the file is in percent.
+pub fn Grid.holdup_warning(self) -> Text? {
+  strays = @samples.count(sample => sample.holdup < 0 or sample.holdup > 1)
+  if strays == 0 { return none }
+  "holdup is outside 0 to 1 in {strays} of {@samples.size} rows"
+}
+
 // Takes one sample for each pair of a time and a distance, in any order.
 pub fn Grid.new(take samples: List<Sample>) -> Grid {
   claim if succeeds { is_permutation(result.samples, old samples) }
