@@ -60,7 +60,17 @@ for place, reason in [
         if code != 2 or reason not in shown or b"P6" in shown or not inputs_are_intact():
             wrong.append((place, route, code, shown[:80]))
 
-# Anywhere else will do, even from a terminal.
+# Nor is an input replaced through a hard link.
+for name in INPUTS:
+    code, shown = in_terminal(f"ln -f {name} hard.ppm; holdup line.csv flow.csv -o hard.ppm")
+    if code != 2 or b"is an input" not in shown or not inputs_are_intact():
+        wrong.append((name, "a hard link", code, shown[:80]))
+
+in_terminal("holdup line.csv flow.csv -o saved.ppm")
+picture = open("saved.ppm", "rb").read()
+assert len(picture) == 15 + 640 * 400 * 3
+
+# Anywhere else gets that same picture and nothing more, even from a terminal.
 for command in [f"holdup line.csv flow.csv {route}" for route in routes_to("chart.ppm")] + [
     "holdup line.csv flow.csv | cat > chart.ppm",
     "holdup line.csv flow.csv -o /dev/stdout | cat > chart.ppm",
@@ -69,7 +79,7 @@ for command in [f"holdup line.csv flow.csv {route}" for route in routes_to("char
     "holdup line.csv flow.csv > /dev/null && holdup line.csv flow.csv > chart.ppm",
 ]:
     code, shown = in_terminal(f"rm -f chart.ppm; ln -sf chart.ppm link; {command}")
-    if (code, shown) != (0, b"") or os.path.getsize("chart.ppm") != 15 + 640 * 400 * 3:
+    if (code, shown) != (0, b"") or open("chart.ppm", "rb").read() != picture:
         wrong.append((command, code, shown[:80]))
 
 PLAN = "--plan 0,until=0,every=1,slip=0"
@@ -111,16 +121,19 @@ code, shown = in_terminal(f"holdup /dev/stdin flow.csv {PLAN}", typed)
 if code != 0 or ROW not in shown:
     wrong.append(("a typed profile", code, shown[:200]))
 
+DEAD_PIPE = "rm -f pipe; mkfifo pipe; exec 3<> pipe 4> pipe 3<&-"
+
 # A table that's lost is a failure, whether its disk is full, or its file or its pipe is closed.
 for route in ["> /dev/full", ">&-", "-o chart.ppm >&-", ">&4"]:
-    dead_pipe = "rm -f pipe; mkfifo pipe; exec 3<> pipe 4> pipe 3<&-"
-    code, shown = in_terminal(f"{dead_pipe}; holdup line.csv flow.csv {PLAN} {route}")
+    code, shown = in_terminal(f"{DEAD_PIPE}; holdup line.csv flow.csv {PLAN} {route}")
     if code != 1 or not shown.startswith(b"holdup: can't write the table: "):
         wrong.append((route, code, shown[:80]))
 
-# So is a lost report, though the chart before it stays written.
-code, _ = in_terminal("rm -f chart.ppm; holdup line.csv flow.csv --pig 0 -o chart.ppm 2> /dev/full")
-if code != 1 or os.path.getsize("chart.ppm") != 15 + 640 * 400 * 3:
-    wrong.append(("a report on a full disk", code))
+# So is a lost chart, but a closed pipe on standard output ends the program quietly, with 141.
+for route, wanted_code in [("> /dev/full", 1), (">&-", 1), (">&4", 141)]:
+    code, shown = in_terminal(f"{DEAD_PIPE}; holdup line.csv flow.csv {route}")
+    is_explained = shown.startswith(b"holdup: can't write the chart: ")
+    if code != wanted_code or is_explained != (wanted_code == 1):
+        wrong.append((route, code, shown[:80]))
 
 assert not wrong, "\n".join(map(str, wrong))
