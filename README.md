@@ -1,31 +1,52 @@
 # Holdup Along The Line
 
-Charts liquid holdup along a pipeline as a PPM picture, with distance across and time down, under
-the line's elevation profile. It draws the paths of pigs over that, and shows where they stall. It
-can also find when to launch one.
+This program is for flow-assurance engineers who plan pig runs through pipelines that carry both gas
+and liquid. A *pig* is a plug that the flow pushes along the pipe, to sweep out liquid and deposits.
+*Holdup* is the share of the pipe that's filled with liquid, and it tends to gather in the dips.
+
+You give the program a line's elevation profile and the results of a flow simulation. It charts the
+holdup, with distance across and time down, under a drawing of the profile. Over that it draws the
+path of each pig that you launch, and shows where a climb stalls it. It can also find a launch time
+at which a pig neither stalls nor meets another.
 
 ## Running it
+
+From the project's top folder, these commands build the program and chart three pigs on the example
+line:
 
     stet release -o out/holdup
     sh example/simulate.sh > /tmp/flow.csv    # made-up results for the example line
     out/holdup example/profile.csv /tmp/flow.csv -o /tmp/chart.ppm \
       --pig 0,drive=10 --pig 45m --pig 2h,slip=15,drive=3
 
-Without `-o`, the chart goes to standard output. It's 1200 by 800 pixels unless you give `--width`
-and `--height`. Each pig's run is reported on standard error, under the number that it has on the
-chart:
+Each `--pig` gives a launch time, and may set the pig's slip and drive, which are explained under
+[The pigs](#the-pigs). Each pig's run is reported on standard error, under the number that it has on
+the chart:
 
+    pig 1: launched at 0:00:00, with 5% slip and 10% drive
+      stalls at 13200 m from 2:14:45 to 3:47:00
+      arrives at 4:19:12
     pig 2: launched at 0:45:00, with 5% slip and 5% drive
       stalls at 7200 m from 2:10:42 to 3:45:00
       stalls at 7700 m from 3:51:27 to 4:01:00
       arrives at 5:02:50
+    pig 3: launched at 2:00:00, with 15% slip and 3% drive
+      stalls at 3000 m from 2:58:49 to 3:27:00
+      arrives at 5:26:12
 
-It exits with 2 for input that it can't use, and with 1 if it can't write the chart, a plan's table
-or windows, a report or a warning. So 0 means that everything was written.
+The chart is saved in /tmp/chart.ppm, as a PPM picture in which wetter is darker. It's 1200 by 800
+pixels unless you give `--width` and `--height`. Without `-o`, it goes to standard output.
+
+| Exit code | What it means |
+|-|-|
+| 0 | Everything was written. |
+| 1 | The chart, a plan's table or windows, a report or a warning couldn't be written. |
+| 2 | The input or the options can't be used. |
+| 141 | The chart went to standard output, and that was a closed pipe, as with `\| head`. There's no message. |
 
 ## The files
 
-Both are CSV with a header row. Other columns are ignored.
+Both files are CSV with a header row. Any columns but these are ignored.
 
 | File | Columns | Rows |
 |-|-|-|
@@ -59,15 +80,15 @@ say.
   1 m/s. It grows with the square of the flow, so 5% drive climbs 20% at 2 m/s. On anything steeper
   the pig stalls until the flow rises enough. Stalls, and the climbs that cause them, are red.
 - If the flow stops or reverses where the line doesn't climb, the pig's path ends at a cross, even
-  if that's for just one sample.
+  if that's for just one sample, and its report says so. On a climb, the pig stalls and waits.
 
 A pig's number is on its own path or beside it, on any side, with its middle within 30 pixels of
 that path. It keeps clear of stalls, crosses, other numbers and other pigs' paths. Only where that
 leaves no room, as when many pigs share a path, may it touch another's path. Only where there's
 still no room does it go further off.
 
-A pig's path is solid, so it can hide a thin slug that keeps pace with the pig. Chart without that
-pig to see what its path covers.
+A pig's path is solid, so it can hide a thin slug of liquid that keeps pace with the pig. Chart
+without that pig to see what its path covers.
 
 ## Fine surveys
 
@@ -75,8 +96,9 @@ Unless you say otherwise, each segment of the profile counts, however short, so 
 a very fine survey can stall a pig. Elevations are rounded to the millimetre, which gives a steady
 4.9% climb with a point every 0.25 m some segments of 5.2%. Those stall a pig that can climb 5%.
 
-`--slope-over METRES` judges slopes over at least that length, for every pig and trial. It may be
-from 1 mm to 100,000 km. Here's the example line with a point every metre, and up to 20 mm of noise:
+`--slope-over METRES` judges slopes over at least that length, for every pig, including those that a
+plan tries. It may be from 1 mm to 100,000 km. Here's the example line with a point every metre, and
+up to 20 mm of noise:
 
     sh example/survey.sh > /tmp/survey.csv
     out/holdup /tmp/survey.csv /tmp/flow.csv -o /tmp/chart.ppm --pig 3h,drive=3
@@ -156,73 +178,83 @@ made if there's `-o`, and it marks each window with a green bar beside the time 
 pig. Use a shorter step, or plan just the time that you want. Fixed pigs aren't checked against each
 other either.
 
-## What's proved, and what's tested
+## What's proved
 
-The proofs begin once the files and options have been read and rounded, and end before any line is
-drawn or any text is written. So printing and drawing the answers below is only tested.
+The compiler proves each of these for every input. The proofs begin once the files and options have
+been read and rounded, and end before any line is drawn or any text is written.
 
-Proved of the input:
+**The input**
 - A profile is accepted if it has two points or more at rising distances, and no segment is more
   than 1 m too short for its rise or fall. Its points are kept as they are. Any other profile gets
-  no chart and no pig's run. Which segment a refusal names is only tested.
+  no chart and no pig's run.
 - Each segment has its own gradient if it's at least the `--slope-over` length, and otherwise that
   of its stretch, rounded as NOTES.md says. Working that out never panics. A length that's no longer
-  than the shortest segment leaves every gradient as it is without the option. That the chart, table
-  and report are then the same, byte for byte, is only tested.
-- A grid that's accepted has exactly the samples that it was given, each at the row and column of
-  its own time and distance. That every full grid is accepted is only tested.
+  than the shortest segment changes no gradient.
+- A grid that's accepted has exactly the samples that it was given, each at its own time and
+  distance.
 
-Proved of every pig's run:
+**Every pig's run**
 - A pig starts at the inlet at its launch time, never jumps or moves backwards, and never passes the
   end of the line.
-- It's never faster than the flow of the sample that's nearest in time and distance, with reverse
-  flow counted as none. It moves at that flow less its slip, rounded up to a whole mm/s.
-- It only pauses on a segment that climbs as surveyed. There it pauses while there's no forward flow
-  or the segment's gradient is too steep for its drive, and at no other time.
+- It's never faster than the flow of the nearest sample, with reverse flow counted as none. It moves
+  at that flow less its slip, rounded up to a whole mm/s.
+- It only pauses on a segment that climbs as surveyed. There it pauses just while there's no forward
+  flow or the gradient is too steep for its drive.
 - Its path ends only at the outlet, at the end of the simulation, or where there's neither forward
   flow nor a climb. Working it out always finishes, and never panics.
 - Its list of stalls has exactly its pauses, in order. None is missed or split in two.
 
-Proved of a plan, for the launches that it tries and not for those in between:
+**A plan,** for the launches that it tries and not for those in between
 - It has a trial for the first time and for each step up to `until`, in order, with its slip and
   drive.
 - A trial's result is `meets` exactly when it comes closer than the gap to a fixed pig, at any
-  microsecond when both are in the line. The pig that's named is the lowest-numbered that it meets.
-- It's `clear` exactly when it meets no pig, and arrives without a stall. Telling `no_flow`,
-  `unfinished` and `stalls` apart, and adding up the stalls, are only tested.
+  microsecond when both are in the line. The lowest-numbered pig that it meets is named.
+- It's `clear` exactly when it meets no pig, and arrives without a stall.
 - With its least drive or more, a launch arrives without a stall, and with any less it doesn't. If
   it has no least drive, no allowed drive would do.
 - The windows are exactly the runs of clear trials with no fixed pig's launch between them, in
-  order. No window holds a fixed pig's launch time, even at its ends. That's before the times are
-  rounded to seconds for printing.
+  order. Until its times are rounded for printing, no window holds such a launch, even at its ends.
 - The choice is the middle of the longest window, with ties to the earlier. A launch is chosen
-  whenever one is clear, and it's always clear. That it's the one that's reported and drawn, and
-  that the `--pig` runs are the fixed pigs, are only tested.
+  whenever one is clear, and it's always clear.
 
-Proved of the picture:
-- Every distance and time maps to a pixel inside it, evenly and in order along each axis. That the
-  axes cover the whole line and the whole simulation is only tested.
-- A point of a pig's path or of a stall is placed inside the picture, and within a fiftieth of a
-  pixel of its distance and time. Choosing the points and joining them is only tested.
+**The picture**
+- Every distance and time maps to a pixel inside it, evenly and in order along each axis.
+- A point of a path or a stall is placed inside it, and within a fiftieth of a pixel of its distance
+  and time.
 - When the holdup is painted, each sample on the plot gets a pixel that's at least as wet, up to
-  full. So a slug isn't lost for being smaller than a pixel. But a pig's path, stall, cross or
-  number may then be drawn over it. That nothing else hides it, that a pixel is no wetter than it
-  should be, and that wetter looks darker, are only tested.
+  full. So a slug isn't lost for being smaller than a pixel, though a pig's path, stall, cross or
+  number may then be drawn over it.
 - Holdup below 0 is held at 0 and above 1 at 1, and any other is left alone. Painting the plot only
   colors a holdup from 0 to 1, and never panics.
 
-Also proved: the chart and the table are only written after a check of where they're going. What the
-checks refuse is only tested: an input or a terminal for the chart, and an input or the chart's file
-for the table. And a run only succeeds if each of its writes to standard error did. That a lost
-chart, table, report or warning gives exit code 1 is only tested.
+**The output**
+- The chart and the table are only written after a check of where they're going.
+- A run only succeeds if each of its writes to standard error did.
 
-Checked at run time: that the frames, ticks, labels and color bar stay inside the picture, and that
-the bar only colors a holdup from 0 to 1.
+## What's only tested
 
-Only tested: reading the files, `--pig`, `--plan` and `--slope-over`, that the length that's read is
-the one that's used, that the grid covers the line, the warning when it's over twice as long, the
-labels, the legend, the windows' bars, that pigs' numbers and stalls can be seen among other pigs,
-where the numbers go, that a chart's time grows in step with its pigs, the elevation strip, the
-PPM's bytes, the table's text and the report's wording. Slopes, paths and meetings are also compared
-with stepped models. The plot's pixels are compared with a plain one, on uneven grids that are
-longer and shorter than the line. Nothing here has been compared with a real pig run.
+Nothing in this list is proved, and nothing in the program has been compared with a real pig run.
+
+- **Reading.** Tests cover reading the files and the options, and which segment a refusal names.
+  They check that every full grid is accepted, that a grid has to cover the line, and that one over
+  twice as long gets a warning.
+- **`--slope-over`.** Tests check that the length that's read is the one that's used, and that one
+  no longer than the shortest segment leaves the chart, table and report the same, byte for byte.
+- **Plans.** Tests cover telling `no_flow`, `unfinished` and `stalls` apart, and adding up the
+  stalls. They check that the `--pig` runs are the fixed pigs, and that the chosen launch is the one
+  that's reported and drawn.
+- **The holdup's colors.** Tests check that no pixel is wetter than it should be, that wetter looks
+  darker, and that only pigs hide any holdup.
+- **Drawing pigs.** Tests cover choosing a path's points and joining them, and where the numbers go.
+  They check that numbers and stalls can be seen among other pigs, and that a chart's time grows in
+  step with its pigs.
+- **The rest of the picture.** Tests cover the labels, the legend, the windows' bars, the elevation
+  strip and the PPM's bytes. They check that the axes span the whole line and the whole simulation.
+- **Writing.** Tests cover the table's text, the reports' wording and the exit codes. They check
+  that the chart is refused an input or a terminal, and the table an input or the chart's file.
+
+Slopes, paths and meetings are also compared with stepped models. The plot's pixels are compared
+with a plain model, on uneven grids that are longer and shorter than the line.
+
+Two more things are checked at run time. The frames, ticks, labels and color bar have to stay inside
+the picture, and the bar may only color a holdup from 0 to 1.

@@ -10,6 +10,11 @@ sh "$example/simulate.sh" > flow.csv
 [ "$(head -n 2 saved.ppm | tr '\n' ' ')" = 'P6 1200 800 ' ]
 [ "$(wc -c < saved.ppm)" -eq $((16 + 1200 * 800 * 3)) ]
 
+# README.md shows the reports of these three pigs.
+"$PROGRAM" "$example/profile.csv" flow.csv -o three.ppm \
+  --pig 0,drive=10 --pig 45m --pig 2h,slip=15,drive=3 2> report
+sed -n '/^    pig 1: launched at 0:00:00,/,/^$/s/^    //p' "$example/../README.md" | cmp - report
+
 # README.md shows this plan's table, and the end of its report.
 "$PROGRAM" "$example/profile.csv" flow.csv -o planned.ppm \
   --pig 45m --plan 0,until=4h30m,every=30m,drive=10,gap=500 > table 2> report
