@@ -180,8 +180,9 @@ other either.
 
 ## What's proved
 
-The compiler proves each of these for every input. The proofs begin once the files and options have
-been read and rounded, and end before any line is drawn or any text is written.
+The compiler proves the rules below. The proofs begin once the files and options have been read and
+rounded, and end before any line is drawn or any text is written. So they cover the answers, and not
+how those are printed or drawn.
 
 **The input**
 - A profile is accepted if it has two points or more at rising distances, and no segment is more
@@ -251,7 +252,8 @@ Nothing in this list is proved, and nothing in the program has been compared wit
 - **The rest of the picture.** Tests cover the labels, the legend, the windows' bars, the elevation
   strip and the PPM's bytes. They check that the axes span the whole line and the whole simulation.
 - **Writing.** Tests cover the table's text, the reports' wording and the exit codes. They check
-  that the chart is refused an input or a terminal, and the table an input or the chart's file.
+  that the chart never goes to an input or a terminal, and that the table never goes to an input or
+  the chart's file.
 
 Slopes, paths and meetings are also compared with stepped models. The plot's pixels are compared
 with a plain model, on uneven grids that are longer and shorter than the line.
